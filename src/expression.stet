@@ -1,0 +1,120 @@
+// License expressions, such as "MIT OR (GPL-2.0-only WITH Classpath-exception-2.0 AND Zlib)".
+
+// A license's name. One that has an exception is a license of its own, named "A WITH B", because
+// only the lawyer's table can say what the exception changes.
+pub type License = Text
+
+pub type Expression = license(License) | all_of(List<Expression>) | one_of(List<Expression>)
+
+pub table SyntaxError | message: Str {
+  missing_license     | "a license is missing"
+  missing_exception   | "WITH needs an exception after it"
+  misplaced_with      | "WITH can only follow a single license"
+  missing_operator    | "an AND or an OR is missing"
+  unclosed            | "a parenthesis isn't closed"
+  unopened            | "a parenthesis is closed but wasn't opened"
+  too_deep            | "the parentheses are nested too deeply"
+  not_single          | "expected a single license, with no AND or OR"
+}
+
+// Two names stand for the same license if they have the same key.
+pub fn key(license: Str) -> Text { license.lower_ascii() }
+
+// WITH binds tightest, then AND, then OR.
+pub fn parse(text: Str) -> Expression {
+  var tokens = tokenize(text)
+  expression = parse_choice(edit tokens) catch TooDeep(_) { fail SyntaxError.too_deep }
+  if tokens.first() is some(token) { fail token.unexpected() }
+  expression
+}
+
+pub fn parse_license(text: Str) -> License {
+  :license(license) = parse(text) else fail SyntaxError.not_single
+  license
+}
+
+// Every nested group gets parentheses, so that a reader needn't know the precedence.
+pub fn Expression.written(self) -> Text {
+  match self {
+    :license(license) => license
+    :all_of(parts) => parts.map(part => part.written_as_operand()).join(" AND ")
+    :one_of(parts) => parts.map(part => part.written_as_operand()).join(" OR ")
+  }
+}
+
+fn Expression.written_as_operand(self) -> Text {
+  if self is :license(license) { license } else { "({@written()})" }
+}
+
+type Token = word(Text) | and_operator | or_operator | with_operator | open | close
+
+fn tokenize(text: Str) -> Deque<Token> {
+  var tokens = Deque<Token>()
+  spaced = text.replace("(", " ( ").replace(")", " ) ")
+  for word in spaced.words() {
+    tokens.push_back(match word.upper_ascii() {
+      "AND" => :and_operator
+      "OR" => :or_operator
+      "WITH" => :with_operator
+      "(" => :open
+      ")" => :close
+      else => :word(word)
+    })
+  }
+
+  tokens
+}
+
+// Says what's wrong when this token follows a complete expression.
+fn Token.unexpected(self) -> SyntaxError {
+  match self {
+    :with_operator => :misplaced_with
+    :close => :unopened
+    else => :missing_operator
+  }
+}
+
+fn eat(edit tokens: Deque<Token>, wanted: Token) -> Bool {
+  is_next = tokens.first() is some(token) and token == wanted
+  if is_next { _ = tokens.pop_front() }
+  is_next
+}
+
+fn parse_choice(edit tokens: Deque<Token>) -> Expression {
+  max_depth 1000  // This only protects the stack.
+
+  var parts: List<Expression> = [parse_conjunction(edit tokens)]
+  while eat(edit tokens, :or_operator) { parts.push(parse_conjunction(edit tokens)) }
+  if parts.size == 1 { parts.remove(0) } else { :one_of(parts) }
+}
+
+fn parse_conjunction(edit tokens: Deque<Token>) -> Expression {
+  var parts: List<Expression> = [parse_operand(edit tokens)]
+  while eat(edit tokens, :and_operator) { parts.push(parse_operand(edit tokens)) }
+  if parts.size == 1 { parts.remove(0) } else { :all_of(parts) }
+}
+
+fn parse_operand(edit tokens: Deque<Token>) -> Expression {
+  if eat(edit tokens, :open) {
+    group = parse_choice(edit tokens)
+    next = tokens.pop_front() else fail SyntaxError.unclosed
+    if next is not :close { fail next.unexpected() }
+    return group
+  }
+
+  license = parse_name(edit tokens) else fail SyntaxError.missing_license
+  if not eat(edit tokens, :with_operator) { return :license(license) }
+  exception = parse_name(edit tokens) else fail SyntaxError.missing_exception
+  :license("{license} WITH {exception}")
+}
+
+// A name may be any words, so that "Public Domain" is an unknown license and not a syntax error.
+fn parse_name(edit tokens: Deque<Token>) -> Text? {
+  var words = List<Text>()
+  while tokens.first() is some(:word(word)) {
+    words.push(word)
+    _ = tokens.pop_front()
+  }
+
+  if words.is_empty() { none } else { words.join(" ") }
+}
