@@ -1,0 +1,88 @@
+// The layout that both input files share. An entry is a heading and the indented fields below it:
+//
+//     component renderer
+//       license: MIT OR Apache-2.0
+//       linked: glyphs, squeeze
+import unicode
+
+// Something that's wrong with an input file. Lines are counted from 1.
+pub data Mistake { line: Int, message: Text }
+
+pub data Entry { line: Int, kind: Text, name: Text, fields: List<Field> = [] }
+pub data Field { line: Int, name: Text, value: Text }
+
+pub fn parse(text: Str) -> List<Entry> {
+  var entries = List<Entry>()
+  for index, whole_line in text.trim_prefix("\u{feff}").lines() {
+    line = index + 1
+    content = unicode.trim(whole_line).replace("\t", " ")
+    if content.is_empty() or content.starts_with("#") { continue }
+
+    // Names are printed in the report, where a control character could hide or forge a line.
+    if content.chars.any(c => c.is_unsafe_to_print()) {
+      fail Mistake { line, message: "the line has a control character" }
+    }
+
+    if whole_line[0] is ' ' | '\t' {
+      if entries.is_empty() {
+        fail Mistake { line, message: "a field needs a heading above it" }
+      }
+
+      entries[entries.size - 1].fields.push(parse_field(line, content))
+    } else {
+      entries.push(parse_heading(line, content))
+    }
+  }
+
+  entries
+}
+
+fn parse_heading(line: Int, content: Str) -> Entry {
+  (kind, rest) = content.cut(' ')
+  if kind.has(':') { fail Mistake { line, message: "a field has to be indented" } }
+  name = rest else fail Mistake { line, message: "expected a name after '{kind}'" }
+  Entry { line, kind, name: unicode.trim(name) }
+}
+
+fn parse_field(line: Int, content: Str) -> Field {
+  (name, some(value)) = content.cut(':')
+    else fail Mistake { line, message: "an indented line has to be 'field: value'" }
+  if value.is_empty() { fail Mistake { line, message: "'{name}' has no value" } }
+  Field { line, name: unicode.trim(name), value: unicode.trim(value) }
+}
+
+pub fn Entry.mistake(self, message: Str) -> Mistake { Mistake { line: @line, message } }
+pub fn Field.mistake(self, message: Str) -> Mistake { Mistake { line: @line, message } }
+
+// A misspelled field is refused, since skipping it could lose an inclusion or a conflict.
+pub fn Entry.allow_only(self, names: [Str]) {
+  if @fields.first_where(field => not names.has(field.name)) is some(stray) {
+    fail stray.mistake("'{stray.name}' isn't one of this entry's fields: {names.join(", ")}")
+  }
+}
+
+// Returns a field that has to be there exactly once.
+pub fn Entry.single(self, name: Str) -> Field {
+  match @fields.filter(field => field.name == name) {
+    [] => fail @lacks(name)
+    [only] => only
+    [_, second, ..] => fail second.mistake("'{@name}' has a second '{name}' line")
+  }
+}
+
+pub fn Entry.lacks(self, name: Str) -> Mistake { @mistake("'{@name}' has no '{name}' line") }
+
+// Returns a Field for each item of a comma-separated list. Repeating a field adds to its list.
+pub fn Entry.items(self, name: Str) -> List<Field> {
+  var items = List<Field>()
+  for field in @fields {
+    if field.name != name { continue }
+    for item in field.value.split(',') {
+      value = unicode.trim(item)
+      if value.is_empty() { fail field.mistake("the list has an empty item") }
+      items.push(Field { line: field.line, name, value })
+    }
+  }
+
+  items
+}

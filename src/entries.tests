@@ -1,0 +1,45 @@
+test "entries are read past comments, blank lines, a byte-order mark and CR LF" {
+  expect parse("\u{feff}# note\r\ncomponent C# kit\r\n\r\n  # note\r\n\tlinked : org:a \r\n") == [
+    Entry {
+      line: 2,
+      kind: "component",
+      name: "C# kit",
+      fields: [Field { line: 5, name: "linked", value: "org:a" }],
+    },
+  ]
+}
+
+fn refusal(action: fn() fails Mistake) -> Text {
+  action() catch mistake { return "{mistake.line}: {mistake.message}" }
+  "accepted"
+}
+
+fn parse_refusal(text: Str) -> Text {
+  refusal(() => { _ = parse(text) })
+}
+
+test "a malformed line is refused" {
+  expect parse_refusal("  a: b") == "1: a field needs a heading above it"
+  expect parse_refusal("component") == "1: expected a name after 'component'"
+  expect parse_refusal("component a\nlinked: b") == "2: a field has to be indented"
+  expect parse_refusal("component a\n linked b") == "2: an indented line has to be 'field: value'"
+  expect parse_refusal("component a\n linked: ") == "2: 'linked' has no value"
+  expect parse_refusal("component a\u{1b}[2J") == "1: the line has a control character"
+}
+
+test "a list may take several lines" {
+  entry = parse("component a\n linked: b, c\n copied: d,\n linked: e")[0]
+  expect entry.items("linked").map(item => "{item.line} {item.value}") == ["2 b", "2 c", "4 e"]
+  expect entry.items("other").is_empty()
+  expect refusal(() => { _ = entry.items("copied") }) == "3: the list has an empty item"
+}
+
+test "a missing, repeated or misspelled field is refused" {
+  entry = parse("component a\n x: 1\n y: 2\n y: 3")[0]
+  expect entry.single("x").value == "1"
+  expect refusal(() => { _ = entry.single("y") }) == "4: 'a' has a second 'y' line"
+  expect refusal(() => { _ = entry.single("z") }) == "1: 'a' has no 'z' line"
+  expect refusal(() => entry.allow_only(["x", "y"])) == "accepted"
+  expect refusal(() => entry.allow_only(["x", "z"]))
+    == "3: 'y' isn't one of this entry's fields: x, z"
+}
