@@ -1,0 +1,94 @@
+// The component list: a product, its components, and how each one is included.
+import graph
+import ./entries { Entry }
+import ./expression { Expression }
+
+pub table How | word: Str {
+  copied      | "copied"
+  linked      | "linked"
+  build_only  | "build-only"
+}
+
+// A position in a Product's components.
+pub type Id = Size
+
+// The product's own code is the first component, and the only one that has no license yet.
+pub const root: Id = 0
+
+pub data Inclusion { how: How, child: Id }
+pub data Component { name: Text, license: Expression?, includes: List<Inclusion> }
+
+// Components may be shared, and may include each other in a cycle.
+pub type Product { pub readonly components: List<Component> }
+  where components.size > 0,
+    every parent in components {
+      every inclusion in parent.includes { inclusion.child < components.size }
+    }
+
+pub fn parse(text: Str) -> Product {
+  listed = entries.parse(text)
+  ids = assign_ids(listed)
+  product = Product { components: listed.map(entry => parse_component(entry, ids)) }
+
+  // A forgotten inclusion would otherwise make a blocked candidate seem to work.
+  if product.find_stray() is some(id) {
+    fail listed[id].mistake("nothing in the product includes '{listed[id].name}'")
+  }
+
+  product
+}
+
+fn assign_ids(listed: [Entry]) -> Map<Text, Id> {
+  if listed.is_empty() {
+    fail entries.Mistake { line: 1, message: "expected 'product NAME'" }
+  }
+
+  var ids = Map<Text, Id>()
+  for id, entry in listed {
+    kind = if id == root { "product" } else { "component" }
+    if entry.kind != kind { fail entry.mistake("expected '{kind} NAME'") }
+    if entry.name.has(',') { fail entry.mistake("a name can't have a comma") }
+    if ids.has(entry.name) { fail entry.mistake("'{entry.name}' is listed twice") }
+    ids[entry.name] = id
+  }
+
+  ids
+}
+
+fn parse_component(entry: Entry, ids: Map<Text, Id>) -> Component {
+  has_license = entry.kind == "component"
+  var fields = How.all.map(how => how.word)
+  if has_license { fields.push("license") }
+  entry.allow_only(fields)
+
+  Component {
+    name: entry.name,
+    license: if has_license { parse_license(entry.single("license")) } else { none },
+    includes: parse_inclusions(entry, ids),
+  }
+}
+
+fn parse_license(field: entries.Field) -> Expression {
+  expression.parse(field.value) catch e { fail field.mistake(e.message) }
+}
+
+fn parse_inclusions(entry: Entry, ids: Map<Text, Id>) -> List<Inclusion> {
+  var includes = List<Inclusion>()
+  for how in How.all {
+    for item in entry.items(how.word) {
+      child = ids.get(item.value) else fail item.mistake("no component is named '{item.value}'")
+      includes.push(Inclusion { how, child })
+    }
+  }
+
+  includes
+}
+
+// Returns the first component that no chain of inclusions leads to.
+fn Product.find_stray(self) -> Id? {
+  inclusions = graph.Graph.of(@components, (edges, parent) => {
+    for inclusion in parent.includes { edges.add(inclusion.child) }
+  })
+
+  inclusions.reached([root]).find(false)
+}

@@ -1,0 +1,47 @@
+test "a component may be shared, listed late or part of a cycle" {
+  product = parse("""
+    product app
+      linked: a, b
+      build-only: a
+    component a
+      license: MIT OR ISC
+      copied: b
+    component b
+      license: Zlib
+      linked: a
+    """)
+  [app, a, b] = product.components else panic("three were listed")
+  expect app.name == "app" and app.license is none
+  expect app.includes.map(each => "{each.how.word} {each.child}")
+    == ["linked 1", "linked 2", "build-only 1"]
+  expect a.license == :one_of([:license("MIT"), :license("ISC")])
+  expect a.includes == [Inclusion { how: :copied, child: 2 }]
+  expect b.includes == [Inclusion { how: :linked, child: 1 }]
+}
+
+fn refusal(text: Str) -> Text {
+  _ = parse(text) catch mistake { return "{mistake.line}: {mistake.message}" }
+  "accepted"
+}
+
+test "the product comes first, once, and has no license" {
+  expect refusal("product app") == "accepted"
+  expect refusal(each("", "component a")) == "1: expected 'product NAME'"
+  expect refusal("product app\nproduct b") == "2: expected 'component NAME'"
+  expect refusal("product app\n license: MIT")
+    == "2: 'license' isn't one of this entry's fields: copied, linked, build-only"
+}
+
+test "a mistake in a component is refused" {
+  start = "product app\n linked: a\ncomponent a\n"
+  expect refusal(start) == "3: 'a' has no 'license' line"
+  expect refusal("{start} license: MIT OR") == "4: a license is missing"
+  expect refusal("{start} license: MIT\n copied: b") == "5: no component is named 'b'"
+  expect refusal("{start}component a") == "4: 'a' is listed twice"
+  expect refusal("{start}component b, c") == "4: a name can't have a comma"
+}
+
+test "a component that the product doesn't lead to is refused" {
+  expect refusal("product app\ncomponent a\n license: MIT\n linked: a")
+    == "2: nothing in the product includes 'a'"
+}
