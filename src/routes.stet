@@ -1,0 +1,190 @@
+// Finds the chains of inclusions that can carry an obligation up from a component to the product.
+import ./product { How, Id, Inclusion, Product, root }
+
+// The kinds of inclusion that an obligation passes up through.
+pub data Passage { copied: Bool = false, linked: Bool = false, build_only: Bool = false }
+
+pub fn Passage.allows(self, how: How) -> Bool {
+  match how {
+    :copied => @copied
+    :linked => @linked
+    :build_only => @build_only
+  }
+}
+
+// The component that the first `count` inclusions of a chain lead to. A chain starts at the root.
+pub spec fn stop(chain: [Inclusion], count: Int) -> Int {
+  if 0 < count <= chain.size { chain[count - 1].child } else { root }
+}
+
+// The chain leads from the root to the component, and each step is declared and can be passed.
+pub spec fn is_chain(product: Product, passage: Passage, chain: [Inclusion], to: Int) -> Bool {
+  stop(chain, chain.size) == to and every at, step in chain {
+    0 <= stop(chain, at) < product.components.size
+      and product.components[stop(chain, at)].includes.has(step)
+      and passage.allows(step.how)
+  }
+}
+
+pub spec fn is_cut_off(product: Product, passage: Passage, to: Int) -> Bool {
+  every chain: List<Inclusion> { not is_chain(product, passage, chain, to) }
+}
+
+// How a search from the root first came to a component.
+type Arrival = never_came | started | came_from(parent: Id, how: How)
+
+// However many obligations there are, there are only eight Passages, so each is searched once.
+pub type Routes { pub readonly product: Product, searches: Map<Passage, List<Arrival>> }
+  claim every passage, arrivals in @searches {
+    is_sound(@product, passage, arrivals) and is_complete(@product, passage, arrivals)
+  }
+
+pub fn Routes.new(take product: Product) -> Routes {
+  claim result.product == old product
+
+  var searches = Map<Passage, List<Arrival>>()
+  for bits in 0..8 {
+    passage = Passage {
+      copied: (bits & 1) != 0,
+      linked: (bits & 2) != 0,
+      build_only: (bits & 4) != 0,
+    }
+
+    searches[passage] = search(product, passage)
+  }
+
+  Routes { product, searches }
+}
+
+// Whether any chain leads from the root to the component. If so, `chain` gives one.
+pub fn Routes.reaches(self, passage: Passage, to: Id) -> Bool {
+  claim if not result { is_cut_off(@product, passage, to) }
+
+  arrivals = @arrivals(passage)
+  prove every chain: List<Inclusion> {
+    if is_chain(@product, passage, chain, to) { arrivals[to] is not :never_came }
+  } by {
+    misses_no_chain(@product, passage, arrivals, chain, to)
+  }
+
+  arrivals[to] is not :never_came
+}
+
+// Returns a shortest chain from the root to the component.
+pub fn Routes.chain(self, passage: Passage, to: Id) -> List<Inclusion> {
+  require @reaches(passage, to)
+  claim is_chain(@product, passage, result, to)
+
+  arrivals = @arrivals(passage)
+  var chain = List<Inclusion>(), at = to
+  while arrivals[at] is :came_from(parent, how) {
+    invariant at < arrivals.size and arrivals[at] is not :never_came
+    invariant (if chain.is_empty() { at } else { chain[0].child }) == to
+    invariant every i, step in chain {
+      above = if i + 1 < chain.size { chain[i + 1].child } else { at }
+      above < arrivals.size
+        and @product.components[above].includes.has(step)
+        and passage.allows(step.how)
+    }
+
+    chain.push(Inclusion { how, child: at })
+    at = parent
+  }
+
+  chain.reverse()
+  chain
+}
+
+fn Routes.arrivals(self, passage: Passage) -> [Arrival] {
+  @searches.get(passage) else panic("every passage is searched")
+}
+
+// Each arrival is by a declared inclusion that can be passed, from a component that was reached.
+spec fn is_sound(product: Product, passage: Passage, arrivals: [Arrival]) -> Bool {
+  arrivals.size == product.components.size and every child, arrival in arrivals {
+    match arrival {
+      :never_came => child != root
+      :started => child == root
+      :came_from(parent, how) => parent < arrivals.size
+        and arrivals[parent] is not :never_came
+        and passage.allows(how)
+        and any step in product.components[parent].includes {
+          step.how == how and step.child == child
+        }
+    }
+  }
+}
+
+// The search went on from every component that it came to.
+spec fn is_complete(product: Product, passage: Passage, arrivals: [Arrival]) -> Bool {
+  every parent, arrival in arrivals {
+    arrival is :never_came or is_explored(product, passage, arrivals, parent)
+  }
+}
+
+spec fn is_explored(product: Product, passage: Passage, arrivals: [Arrival], parent: Int) -> Bool {
+  0 <= parent < product.components.size and every step in product.components[parent].includes {
+    if passage.allows(step.how) {
+      step.child < arrivals.size and arrivals[step.child] is not :never_came
+    }
+  }
+}
+
+// A breadth-first search from the root.
+fn search(product: Product, passage: Passage) -> List<Arrival> {
+  claim is_sound(product, passage, result) and is_complete(product, passage, result)
+
+  var arrivals = List.filled(product.components.size, Arrival.never_came)
+  arrivals[root] = :started
+  var queue: List<Id> = [root], next = 0
+  while next < queue.size {
+    invariant is_sound(product, passage, arrivals)
+    invariant every id in queue { id < arrivals.size and arrivals[id] is not :never_came }
+    invariant every id, arrival in arrivals { arrival is :never_came or queue.has(id) }
+    invariant every i in 0..next { is_explored(product, passage, arrivals, queue[i]) }
+
+    parent = queue[next]
+    for at, step in product.components[parent].includes {
+      invariant next < queue.size and queue[next] == parent
+      invariant is_sound(product, passage, arrivals)
+      invariant every id in queue { id < arrivals.size and arrivals[id] is not :never_came }
+      invariant every id, arrival in arrivals { arrival is :never_came or queue.has(id) }
+      invariant every i in 0..next { is_explored(product, passage, arrivals, queue[i]) }
+      invariant every done in product.components[parent].includes[..at] {
+        if passage.allows(done.how) { arrivals[done.child] is not :never_came }
+      }
+
+      if passage.allows(step.how) and arrivals[step.child] is :never_came {
+        arrivals[step.child] = :came_from(parent, step.how)
+        queue.push(step.child)
+      }
+    }
+
+    next += 1
+  }
+
+  arrivals
+}
+
+proof fn misses_no_chain(
+  product: Product,
+  passage: Passage,
+  arrivals: [Arrival],
+  chain: [Inclusion],
+  to: Int,
+) {
+  require is_sound(product, passage, arrivals), is_complete(product, passage, arrivals)
+  claim if is_chain(product, passage, chain, to) {
+    0 <= to < arrivals.size and arrivals[to] is not :never_came
+  }
+
+  if chain.size > 0 {
+    misses_no_chain(
+      product,
+      passage,
+      arrivals,
+      chain[..chain.size - 1],
+      stop(chain, chain.size - 1),
+    )
+  }
+}
