@@ -1,0 +1,105 @@
+// The lawyer's table, which is the only source of legal judgments.
+import ./entries { Entry, Field }
+import ./expression { License }
+import ./product { How }
+import ./routes { Passage }
+
+pub data Obligation { name: Text, meaning: Text, passage: Passage }
+
+// What the table says about one license.
+pub data Terms {
+  name: License,
+  // What a component under this license asks of those who include it.
+  imposes: List<Obligation>,
+  // The names of the obligations that a product under this license can't meet. It's none if the
+  // lawyer hasn't said, which is not the same as having no conflicts.
+  conflicts: Set<Text>?,
+}
+
+pub type Policy { terms_by_key: Map<Text, Terms> }
+
+// Returns none for an unknown license.
+pub fn Policy.terms(self, license: Str) -> read Terms? {
+  @terms_by_key.get(expression.key(license))
+}
+
+pub fn parse(text: Str) -> Policy {
+  listed = entries.parse(text)
+  if listed.first_where(entry => entry.kind is not "obligation" | "license") is some(stray) {
+    fail stray.mistake("expected 'obligation NAME' or 'license NAME'")
+  }
+
+  var obligations = Map<Text, Obligation>()
+  for entry in listed.filter(each => each.kind == "obligation") {
+    if obligations.has(entry.name) { fail entry.mistake("'{entry.name}' is listed twice") }
+    obligations[entry.name] = parse_obligation(entry)
+  }
+
+  var terms_by_key = Map<Text, Terms>()
+  for entry in listed.filter(each => each.kind == "license") {
+    terms = parse_terms(entry, obligations)
+    key = expression.key(terms.name)
+    if terms_by_key.has(key) { fail entry.mistake("'{entry.name}' is listed twice") }
+    terms_by_key[key] = terms
+  }
+
+  Policy { terms_by_key }
+}
+
+// An empty list has to be spelled out, so that a forgotten line is never taken for a judgment.
+const empty_list = "nothing"
+
+// Returns none if the entry doesn't have the field.
+fn parse_list(entry: Entry, field: Str) -> List<Field>? {
+  items = entry.items(field)
+  if items.is_empty() { return none }
+  if items is [only] and only.value == empty_list { return List<Field>() }
+  items
+}
+
+fn parse_obligation(entry: Entry) -> Obligation {
+  entry.allow_only(["means", "passes"])
+  if entry.name.has(',') or entry.name == empty_list {
+    fail entry.mistake("an obligation can't be named '{entry.name}'")
+  }
+
+  items = parse_list(entry, "passes") else fail entry.lacks("passes")
+  hows = items.map(item => parse_how(item))
+  Obligation {
+    name: entry.name,
+    meaning: entry.single("means").value,
+    passage: Passage {
+      copied: hows.has(:copied),
+      linked: hows.has(:linked),
+      build_only: hows.has(:build_only),
+    },
+  }
+}
+
+fn parse_how(item: Field) -> How {
+  How.all.first_where(how => how.word == item.value)
+    else fail item.mistake("'{item.value}' isn't copied, linked or build-only")
+}
+
+fn parse_terms(entry: Entry, obligations: Map<Text, Obligation>) -> Terms {
+  entry.allow_only(["imposes", "conflicts"])
+  name = expression.parse_license(entry.name) catch e { fail entry.mistake(e.message) }
+  imposed = parse_list(entry, "imposes") else fail entry.lacks("imposes")
+  var terms = Terms { name, imposes: look_up(imposed, obligations).values(), conflicts: none }
+  if parse_list(entry, "conflicts") is some(conflicting) {
+    terms.conflicts = Set.of(look_up(conflicting, obligations).keys())
+  }
+
+  terms
+}
+
+// Returns the obligations that a list names.
+fn look_up(items: [Field], obligations: Map<Text, Obligation>) -> Map<Text, Obligation> {
+  var named = Map<Text, Obligation>()
+  for item in items {
+    named[item.value] =
+      obligations.get(item.value) else fail item.mistake("no obligation is named '{item.value}'")
+  }
+
+  named
+}
