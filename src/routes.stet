@@ -4,6 +4,17 @@ import ./product { How, Id, Inclusion, Product, root }
 // The kinds of inclusion that an obligation passes up through.
 pub data Passage { copied: Bool = false, linked: Bool = false, build_only: Bool = false }
 
+const all_passages = [
+  Passage {},
+  Passage { copied: true },
+  Passage { linked: true },
+  Passage { build_only: true },
+  Passage { copied: true, linked: true },
+  Passage { copied: true, build_only: true },
+  Passage { linked: true, build_only: true },
+  Passage { copied: true, linked: true, build_only: true },
+]
+
 pub fn Passage.allows(self, how: How) -> Bool {
   match how {
     :copied => @copied
@@ -31,10 +42,15 @@ pub spec fn is_cut_off(product: Product, passage: Passage, to: Int) -> Bool {
 }
 
 // How a search from the root first came to a component.
-type Arrival = never_came | started | came_from(parent: Id, how: How)
+type Arrival = never_came | started | came_from(parent: Id, how: How, depth: Size)
+
+fn Arrival.depth(self) -> Size {
+  if self is :came_from(_, _, depth) { depth } else { 0 }
+}
 
 // However many obligations there are, there are only eight Passages, so each is searched once.
 pub type Routes { pub readonly product: Product, searches: Map<Passage, List<Arrival>> }
+  claim every passage: Passage { @searches.has(passage) }
   claim every passage, arrivals in @searches {
     is_sound(@product, passage, arrivals) and is_complete(@product, passage, arrivals)
   }
@@ -43,12 +59,8 @@ pub fn Routes.new(take product: Product) -> Routes {
   claim result.product == old product
 
   var searches = Map<Passage, List<Arrival>>()
-  for bits in 0..8 {
-    passage = Passage {
-      copied: (bits & 1) != 0,
-      linked: (bits & 2) != 0,
-      build_only: (bits & 4) != 0,
-    }
+  for at, passage in all_passages {
+    invariant every done in all_passages[..at] { searches.has(done) }
 
     searches[passage] = search(product, passage)
   }
@@ -58,7 +70,8 @@ pub fn Routes.new(take product: Product) -> Routes {
 
 // Whether any chain leads from the root to the component. If so, `chain` gives one.
 pub fn Routes.reaches(self, passage: Passage, to: Id) -> Bool {
-  claim if not result { is_cut_off(@product, passage, to) }
+  require to < @product.components.size
+  claim result == not is_cut_off(@product, passage, to)
 
   arrivals = @arrivals(passage)
   prove every chain: List<Inclusion> {
@@ -67,17 +80,23 @@ pub fn Routes.reaches(self, passage: Passage, to: Id) -> Bool {
     misses_no_chain(@product, passage, arrivals, chain, to)
   }
 
+  prove if arrivals[to] is not :never_came { not is_cut_off(@product, passage, to) } by {
+    has_chain(@product, passage, arrivals, to)
+  }
+
   arrivals[to] is not :never_came
 }
 
 // Returns a shortest chain from the root to the component.
 pub fn Routes.chain(self, passage: Passage, to: Id) -> List<Inclusion> {
-  require @reaches(passage, to)
+  require to < @product.components.size, @reaches(passage, to)
   claim is_chain(@product, passage, result, to)
+  claim terminates
 
   arrivals = @arrivals(passage)
   var chain = List<Inclusion>(), at = to
-  while arrivals[at] is :came_from(parent, how) {
+  while arrivals[at] is :came_from(parent, how, _) {
+    decreases arrivals[at].depth()
     invariant at < arrivals.size and arrivals[at] is not :never_came
     invariant (if chain.is_empty() { at } else { chain[0].child }) == to
     invariant every i, step in chain {
@@ -105,7 +124,9 @@ spec fn is_sound(product: Product, passage: Passage, arrivals: [Arrival]) -> Boo
     match arrival {
       :never_came => child != root
       :started => child == root
-      :came_from(parent, how) => parent < arrivals.size
+      :came_from(parent, how, depth) => parent < arrivals.size
+        and depth == arrivals[parent].depth() + 1
+        and depth <= 1 << 48  // The chain fits in a List.
         and arrivals[parent] is not :never_came
         and passage.allows(how)
         and any step in product.components[parent].includes {
@@ -139,7 +160,10 @@ fn search(product: Product, passage: Passage) -> List<Arrival> {
   var queue: List<Id> = [root], next = 0
   while next < queue.size {
     invariant is_sound(product, passage, arrivals)
-    invariant every id in queue { id < arrivals.size and arrivals[id] is not :never_came }
+    invariant every i, id in queue {
+      id < arrivals.size and arrivals[id] is not :never_came and arrivals[id].depth() <= i
+    }
+
     invariant every id, arrival in arrivals { arrival is :never_came or queue.has(id) }
     invariant every i in 0..next { is_explored(product, passage, arrivals, queue[i]) }
 
@@ -147,7 +171,10 @@ fn search(product: Product, passage: Passage) -> List<Arrival> {
     for at, step in product.components[parent].includes {
       invariant next < queue.size and queue[next] == parent
       invariant is_sound(product, passage, arrivals)
-      invariant every id in queue { id < arrivals.size and arrivals[id] is not :never_came }
+      invariant every i, id in queue {
+        id < arrivals.size and arrivals[id] is not :never_came and arrivals[id].depth() <= i
+      }
+
       invariant every id, arrival in arrivals { arrival is :never_came or queue.has(id) }
       invariant every i in 0..next { is_explored(product, passage, arrivals, queue[i]) }
       invariant every done in product.components[parent].includes[..at] {
@@ -155,7 +182,7 @@ fn search(product: Product, passage: Passage) -> List<Arrival> {
       }
 
       if passage.allows(step.how) and arrivals[step.child] is :never_came {
-        arrivals[step.child] = :came_from(parent, step.how)
+        arrivals[step.child] = :came_from(parent, step.how, arrivals[parent].depth() + 1)
         queue.push(step.child)
       }
     }
@@ -186,5 +213,24 @@ proof fn misses_no_chain(
       chain[..chain.size - 1],
       stop(chain, chain.size - 1),
     )
+  }
+}
+
+proof fn has_chain(product: Product, passage: Passage, arrivals: [Arrival], to: Id) {
+  require is_sound(product, passage, arrivals), to < arrivals.size, arrivals[to] is not :never_came
+  decreases arrivals[to].depth()
+  claim any chain: List<Inclusion> {
+    chain.size == arrivals[to].depth() and is_chain(product, passage, chain, to)
+  }
+
+  prove is_chain(product, passage, [], root)
+
+  if arrivals[to] is :came_from(parent, how, depth) {
+    has_chain(product, passage, arrivals, parent)
+    prove every above: List<Inclusion> {
+      if above.size == depth - 1 and is_chain(product, passage, above, parent) {
+        is_chain(product, passage, above + [Inclusion { how, child: to }], to)
+      }
+    }
   }
 }

@@ -1,0 +1,209 @@
+// Decides whether a product can be released under a candidate license.
+import ./alternatives { are_unavoidable, avoid, suffice }
+import ./expression { Expression, License }
+import ./policy { Obligation, Policy }
+import ./product { Id, Inclusion }
+import ./routes { Routes, is_chain, is_cut_off }
+
+pub type Verdict =
+  | works(List<Choice>)
+  | blocked(List<Blocker>)
+  | undecided(List<Id>)  // Nothing is known to block it, but these need an unknown license.
+  | unassessed           // The table doesn't say what the candidate conflicts with.
+
+// The licenses to take a component under.
+pub data Choice { component: Id, taken: List<License> }
+
+pub data Blocker { component: Id, clashes: List<Clash> }
+
+// A license imposes an obligation that conflicts with the candidate, and a chain carries it up.
+pub data Clash { license: License, obligation: Obligation, chain: List<Inclusion> }
+
+pub fn judge(routes: Routes, policy: Policy, candidate: Str) -> Verdict {
+  claim if policy.terms(candidate) is some(terms) and terms.conflicts is some(conflicts) {
+    Question { routes, policy, conflicts }.is_answered_by(result)
+  } else {
+    result is :unassessed
+  }
+
+  terms = policy.terms(candidate) else return :unassessed
+  conflicts = terms.conflicts else return :unassessed
+  Question { routes, policy, conflicts }.answer()
+}
+
+// Can the product be released under a license that conflicts with these obligations?
+type Question { routes: read Routes, policy: read Policy, conflicts: read Set<Text> }
+
+// How one component answers the question.
+type Ruling = fits(taken: List<License>) | needs_unknown | blocks(List<Clash>)
+
+fn Question.answer(self) -> Verdict {
+  claim @is_answered_by(result)
+
+  var choices = List<Choice>(), blockers = List<Blocker>(), doubts = List<Id>()
+  for id, component in @routes.product.components {
+    invariant every choice in choices { @is_safe(choice) }
+    invariant every blocker in blockers { @is_to_blame(blocker) }
+    invariant every doubt in doubts { @is_in_doubt(doubt) }
+    invariant every done in 0..id {
+      @offer(done) is none
+        or choices.any(choice => choice.component == done)
+        or blockers.any(blocker => blocker.component == done)
+        or doubts.has(done)
+    }
+
+    offer = component.license else continue
+    match @rule_on(id, offer) {
+      :fits(taken) => choices.push(Choice { component: id, taken })
+      :needs_unknown => doubts.push(id)
+      :blocks(clashes) => blockers.push(Blocker { component: id, clashes })
+    }
+  }
+
+  if not blockers.is_empty() { return :blocked(blockers) }
+  if not doubts.is_empty() { return :undecided(doubts) }
+  :works(choices)
+}
+
+fn Question.rule_on(self, id: Id, offer: Expression) -> Ruling {
+  proved require @offer(id) == offer
+  claim match result {
+    :fits(taken) => @is_safe(Choice { component: id, taken })
+    :needs_unknown => @is_in_doubt(id)
+    :blocks(clashes) => @is_to_blame(Blocker { component: id, clashes })
+  }
+
+  if avoid(offer, license => @has_clash(id, license)) is :impossible(obstacles) {
+    return :blocks(@explain(id, Set.of(obstacles).keys()))
+  }
+
+  match avoid(offer, license => @policy.terms(license) is none or @has_clash(id, license)) {
+    :possible(taken) => :fits(taken)
+    :impossible(_) => :needs_unknown
+  }
+}
+
+fn Question.has_clash(self, id: Id, license: Str) -> Bool {
+  require id < @routes.product.components.size
+  claim never panics
+  claim result == not @is_clear(id, license)
+
+  @policy.terms(license) is some(terms) and terms.imposes.any(each => @clashes(id, each))
+}
+
+fn Question.clashes(self, id: Id, obligation: Obligation) -> Bool {
+  @conflicts.has(obligation.name) and @routes.reaches(obligation.passage, id)
+}
+
+fn Question.explain(self, id: Id, obstacles: [License]) -> List<Clash> {
+  require id < @routes.product.components.size
+  claim every clash in result { @is_real(id, clash) }
+  claim every license in obstacles {
+    if @has_clash(id, license) { result.any(clash => clash.license == license) }
+  }
+
+  var found = List<Clash>()
+  for at, license in obstacles {
+    invariant every done in obstacles[..at] {
+      if @has_clash(id, done) { found.any(clash => clash.license == done) }
+    }
+
+    terms = @policy.terms(license) else panic("an unknown license has no clash")
+    for position, obligation in terms.imposes {
+      invariant every done in obstacles[..at] {
+        if @has_clash(id, done) { found.any(clash => clash.license == done) }
+      }
+
+      invariant if terms.imposes[..position].any(each => @clashes(id, each)) {
+        found.any(clash => clash.license == license)
+      }
+
+      if @clashes(id, obligation) {
+        found.push(Clash { license, obligation, chain: @routes.chain(obligation.passage, id) })
+      }
+    }
+  }
+
+  found
+}
+
+// ## What each verdict promises
+
+spec fn Question.is_answered_by(self, verdict: Verdict) -> Bool {
+  match verdict {
+    :works(choices) => (every choice in choices { @is_safe(choice) })
+      and every id in 0..@routes.product.components.size {
+        @offer(id) is none or choices.any(choice => choice.component == id)
+      }
+    :blocked(blockers) => not blockers.is_empty()
+      and (every blocker in blockers { @is_to_blame(blocker) })
+      and every id in 0..@routes.product.components.size {
+        @has_way_out(id) or blockers.any(blocker => blocker.component == id)
+      }
+    :undecided(doubts) => not doubts.is_empty()
+      and (every doubt in doubts { @is_in_doubt(doubt) })
+      and every id in 0..@routes.product.components.size { @has_way_out(id) }
+    :unassessed => false
+  }
+}
+
+spec fn Question.offer(self, id: Int) -> Expression? {
+  if 0 <= id < @routes.product.components.size {
+    @routes.product.components[id].license
+  } else {
+    none
+  }
+}
+
+// No chain carries up a conflicting obligation that the table gives this license.
+spec fn Question.is_clear(self, id: Int, license: Str) -> Bool {
+  if @policy.terms(license) is some(terms) {
+    every obligation in terms.imposes {
+      if @conflicts.has(obligation.name) { is_cut_off(@routes.product, obligation.passage, id) }
+    }
+  } else {
+    true
+  }
+}
+
+// The chosen licenses are enough for the component, and each one is known and clear.
+spec fn Question.is_safe(self, choice: Choice) -> Bool {
+  @offer(choice.component) is some(offer)
+    and suffice(choice.taken, offer)
+    and every license in choice.taken {
+      @policy.terms(license) is not none and @is_clear(choice.component, license)
+    }
+}
+
+// The table says that the license imposes the obligation and that the candidate conflicts with it,
+// and the chain is made of declared inclusions that the obligation passes through.
+spec fn Question.is_real(self, id: Int, clash: Clash) -> Bool {
+  @policy.terms(clash.license) is some(terms)
+    and terms.imposes.has(clash.obligation)
+    and @conflicts.has(clash.obligation.name)
+    and is_chain(@routes.product, clash.obligation.passage, clash.chain, id)
+}
+
+// The clashes are real, and every alternative of the component runs into one of them.
+spec fn Question.is_to_blame(self, blocker: Blocker) -> Bool {
+  @offer(blocker.component) is some(offer)
+    and are_unavoidable(blocker.clashes.map(clash => clash.license), offer)
+    and every clash in blocker.clashes { @is_real(blocker.component, clash) }
+}
+
+// The component has an alternative with no clash, though it may have an unknown license.
+spec fn Question.has_way_out(self, id: Int) -> Bool {
+  offer = @offer(id) else return true
+  any taken: List<License> {
+    suffice(taken, offer) and every license in taken { @is_clear(id, license) }
+  }
+}
+
+// The component has a way out, but every alternative has a clash or an unknown license.
+spec fn Question.is_in_doubt(self, id: Int) -> Bool {
+  @has_way_out(id) and @offer(id) is some(offer) and any obstacles: List<License> {
+    are_unavoidable(obstacles, offer) and every license in obstacles {
+      @policy.terms(license) is none or not @is_clear(id, license)
+    }
+  }
+}
