@@ -33,6 +33,14 @@ pub fn parse_license(text: Str) -> License {
   license
 }
 
+pub fn Expression.has_choice(self) -> Bool {
+  match self {
+    :license(_) => false
+    :all_of(parts) => parts.any(part => part.has_choice())
+    :one_of(_) => true
+  }
+}
+
 // Every nested group gets parentheses, so that a reader needn't know the precedence.
 pub fn Expression.written(self) -> Text {
   match self {

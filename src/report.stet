@@ -1,0 +1,93 @@
+// Puts the verdicts into words.
+import ./expression { License }
+import ./policy { Policy }
+import ./product { Id, Inclusion, root }
+import ./routes { Routes }
+import ./verdicts { Blocker, Choice, Verdict }
+
+data Finding { candidate: License, verdict: Verdict }
+
+pub type Report { routes: Routes, policy: Policy, findings: List<Finding> }
+
+pub fn Report.new(take routes: Routes, take policy: Policy, candidates: [License]) -> Report {
+  findings = candidates.map(candidate => Finding {
+    candidate,
+    verdict: verdicts.judge(routes, policy, candidate),
+  })
+
+  Report { routes, policy, findings }
+}
+
+pub fn Report.any_works(self) -> Bool { @findings.any(finding => finding.verdict is :works(_)) }
+
+// A summary, and then a section for each candidate.
+pub fn Report.written(self) -> Text {
+  var out = @summary()
+  for finding in @findings { out.add("\n{@section(finding)}") }
+  out
+}
+
+fn Report.summary(self) -> Text {
+  width = @findings.map(finding => finding.candidate.char_count()).max() else 0
+  var out = "Candidate licenses for {@name(root)}:\n"
+  for finding in @findings {
+    word = match finding.verdict {
+      :works(_) => "works"
+      :blocked(_) => "blocked"
+      :undecided(_) | :unassessed => "undecided"
+    }
+
+    out.add("  {finding.candidate.pad_end(width)}  {word}\n")
+  }
+
+  out
+}
+
+fn Report.section(self, finding: Finding) -> Text {
+  candidate = finding.candidate
+  match finding.verdict {
+    :works(choices) => "{candidate} works.\n{@describe_choices(choices)}"
+    :blocked(blockers) =>
+      "{candidate} is blocked by {blockers.size.with_noun("component", "components")}:\n"
+        + blockers.map(blocker => @describe_blocker(blocker)).join("")
+    :undecided(doubts) => "{candidate} is undecided, because it depends on an unknown license in:\n"
+      + doubts.map(id => "  {@name_and_offer(id)}\n").join("")
+    :unassessed if @policy.terms(candidate) is none =>
+      "{candidate} is undecided, because it's an unknown license.\n"
+    :unassessed => "{candidate} is undecided, because the table has no 'conflicts' line for it.\n"
+  }
+}
+
+fn Report.describe_blocker(self, blocker: Blocker) -> Text {
+  var out = "  {@name_and_offer(blocker.component)}\n"
+  for clash in blocker.clashes {
+    out.add("    {clash.license} imposes {clash.obligation.name}: {clash.obligation.meaning}\n")
+    out.add("      {@describe_chain(clash.chain)}\n")
+  }
+
+  out
+}
+
+fn Report.describe_chain(self, chain: [Inclusion]) -> Text {
+  @name(root) + chain.map(step => " -{step.how.word}-> {@name(step.child)}").join("")
+}
+
+// Says which alternative was taken, for each component that has more than one.
+fn Report.describe_choices(self, choices: [Choice]) -> Text {
+  var out = ""
+  for choice in choices {
+    if @offer(choice.component).has_choice() {
+      out.add("    {@name(choice.component)} under {Set.of(choice.taken).keys().join(" AND ")}\n")
+    }
+  }
+
+  if out.is_empty() { out } else { "  Take these alternatives:\n{out}" }
+}
+
+fn Report.name(self, id: Id) -> Str { @routes.product.components[id].name }
+
+fn Report.offer(self, id: Id) -> read expression.Expression {
+  @routes.product.components[id].license else panic("a verdict only names licensed components")
+}
+
+fn Report.name_and_offer(self, id: Id) -> Text { "{@name(id)}, under {@offer(id).written()}" }
