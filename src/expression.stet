@@ -33,6 +33,25 @@ pub fn parse_license(text: Str) -> License {
   license
 }
 
+pub spec fn Expression.mentions(self, wanted: Str) -> Bool {
+  match self {
+    :license(license) => license == wanted
+    :all_of(parts) | :one_of(parts) => any part in parts { part.mentions(wanted) }
+  }
+}
+
+pub fn Expression.licenses(self) -> Set<License> {
+  claim every license: License { result.has(license) == @mentions(license) }
+
+  var found = Set<License>()
+  match self {
+    :license(license) => { found.add(license) }
+    :all_of(parts) | :one_of(parts) => for part in parts { found.add_all(part.licenses()) }
+  }
+
+  found
+}
+
 pub fn Expression.has_choice(self) -> Bool {
   match self {
     :license(_) => false

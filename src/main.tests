@@ -64,6 +64,41 @@ test "it exits with 1 if no candidate works" with scenarios {
   })
 }
 
+test "an unknown license is reported even where the verdict doesn't depend on it" with scenarios {
+  (offer, verdict) =
+    each(("MIT OR Mystery", "MIT works"), ("GPL-3.0-only AND Mystery", "MIT is blocked"))
+  with_example(() => {
+    write_file("parts", "product app\n linked: lib\ncomponent lib\n license: {offer}")
+    printed = run_command("parts table MIT").stdout
+    expect printed.contains(verdict)
+    expect printed.contains("Unknown licenses, which the table doesn't have:\n  Mystery, in lib\n")
+  })
+}
+
+test "an unknown license or exception leaves a candidate undecided" with scenarios {
+  with_example(() => {
+    write_file(
+      "parts",
+      "product app\n build-only: tool\ncomponent tool\n license: Odd OR MIT WITH x OR Odd",
+    )
+    expect run_command("parts table MIT") == CommandResult {
+      exit_code: 1,
+      stdout: """
+        Candidate licenses for app:
+          MIT  undecided
+
+        Unknown licenses, which the table doesn't have:
+          Odd, in tool
+          MIT WITH x, in tool
+
+        MIT is undecided, because it depends on an unknown license in:
+          tool, under Odd OR MIT WITH x OR Odd
+
+        """,
+    }
+  })
+}
+
 fn refused(message: Str) -> CommandResult {
   CommandResult { exit_code: 2, stderr: "license-check: {message}\n" }
 }

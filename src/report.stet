@@ -3,6 +3,7 @@ import ./expression { License }
 import ./policy { Policy }
 import ./product { Id, Inclusion, root }
 import ./routes { Routes }
+import ./unknowns
 import ./verdicts { Blocker, Choice, Verdict }
 
 data Finding { candidate: License, verdict: Verdict }
@@ -20,9 +21,9 @@ pub fn Report.new(take routes: Routes, take policy: Policy, candidates: [License
 
 pub fn Report.any_works(self) -> Bool { @findings.any(finding => finding.verdict is :works(_)) }
 
-// A summary, and then a section for each candidate.
+// A summary, any unknown licenses, and then a section for each candidate.
 pub fn Report.written(self) -> Text {
-  var out = @summary()
+  var out = @summary() + @describe_unknowns()
   for finding in @findings { out.add("\n{@section(finding)}") }
   out
 }
@@ -41,6 +42,12 @@ fn Report.summary(self) -> Text {
   }
 
   out
+}
+
+fn Report.describe_unknowns(self) -> Text {
+  lines = unknowns.find(@routes.product, @policy)
+    .map(unknown => "  {unknown.license}, in {@name(unknown.component)}\n")
+  titled("\nUnknown licenses, which the table doesn't have:\n", lines)
 }
 
 fn Report.section(self, finding: Finding) -> Text {
@@ -74,14 +81,21 @@ fn Report.describe_chain(self, chain: [Inclusion]) -> Text {
 
 // Says which alternative was taken, for each component that has more than one.
 fn Report.describe_choices(self, choices: [Choice]) -> Text {
-  var out = ""
+  var lines = List<Text>()
   for choice in choices {
     if @offer(choice.component).has_choice() {
-      out.add("    {@name(choice.component)} under {Set.of(choice.taken).keys().join(" AND ")}\n")
+      lines.push(
+        "    {@name(choice.component)} under {Set.of(choice.taken).keys().join(" AND ")}\n"
+      )
     }
   }
 
-  if out.is_empty() { out } else { "  Take these alternatives:\n{out}" }
+  titled("  Take these alternatives:\n", lines)
+}
+
+// A list that's empty is left out, with its title.
+fn titled(title: Str, lines: [Text]) -> Text {
+  if lines.is_empty() { "" } else { title + lines.join("") }
 }
 
 fn Report.name(self, id: Id) -> Str { @routes.product.components[id].name }
