@@ -38,6 +38,13 @@ test "the report has a chain for each clash, and the alternatives that work" wit
             renderer under MIT
             glyphs under GPL-3.0-only
             storage under Apache-2.0 AND MIT
+          Meet these obligations:
+            keep-notice: ship the copyright and license notices
+              from renderer, glyphs, storage, runtime, tiny-json
+            gpl3-copyleft: release the whole work under GPL version 3
+              from glyphs
+            patent-terms: accept the patent termination clause
+              from storage
 
         """,
     }

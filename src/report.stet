@@ -1,4 +1,5 @@
 // Puts the verdicts into words.
+import ./duties
 import ./expression { License }
 import ./policy { Policy }
 import ./product { Id, Inclusion, root }
@@ -53,7 +54,7 @@ fn Report.describe_unknowns(self) -> Text {
 fn Report.section(self, finding: Finding) -> Text {
   candidate = finding.candidate
   match finding.verdict {
-    :works(choices) => "{candidate} works.\n{@describe_choices(choices)}"
+    :works(choices) => "{candidate} works.\n{@describe_choices(choices)}{@describe_duties(choices)}"
     :blocked(blockers) =>
       "{candidate} is blocked by {blockers.size.with_noun("component", "components")}:\n"
         + blockers.map(blocker => @describe_blocker(blocker)).join("")
@@ -91,6 +92,16 @@ fn Report.describe_choices(self, choices: [Choice]) -> Text {
   }
 
   titled("  Take these alternatives:\n", lines)
+}
+
+fn Report.describe_duties(self, choices: [Choice]) -> Text {
+  var lines = List<Text>()
+  for obligation, sources in duties.gather(@routes, @policy, choices) {
+    lines.push("    {obligation.name}: {obligation.meaning}\n")
+    lines.push("      from {sources.map(id => @name(id)).join(", ")}\n")
+  }
+
+  titled("  Meet these obligations:\n", lines)
 }
 
 // A list that's empty is left out, with its title.
