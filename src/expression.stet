@@ -14,6 +14,7 @@ pub table SyntaxError | message: Str {
   unclosed            | "a parenthesis isn't closed"
   unopened            | "a parenthesis is closed but wasn't opened"
   too_deep            | "the parentheses are nested too deeply"
+  comment             | "a comment needs a line of its own"
   not_single          | "expected a single license, with no AND or OR"
 }
 
@@ -79,6 +80,8 @@ fn tokenize(text: Str) -> Deque<Token> {
   var tokens = Deque<Token>()
   spaced = text.replace("(", " ( ").replace(")", " ) ")
   for word in spaced.words() {
+    // Otherwise "A # not B or C" would be read as offering C.
+    if word.has('#') { fail SyntaxError.comment }
     tokens.push_back(match word.upper_ascii() {
       "AND" => :and_operator
       "OR" => :or_operator

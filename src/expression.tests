@@ -24,6 +24,7 @@ test "a malformed expression is refused" {
   expect parse(each("A (B)", "(A) B", "((A) B)")) fails :missing_operator
   expect parse("(A OR B") fails :unclosed
   expect parse("A)") fails :unopened
+  expect parse(each("A # was A or B", "A# was A or B")) fails :comment
 }
 
 expect parse("(".repeat(5000)) fails :too_deep
