@@ -11,11 +11,14 @@ pub data Mistake { line: Int, message: Text }
 pub data Entry { line: Int, kind: Text, name: Text, fields: List<Field> = [] }
 pub data Field { line: Int, name: Text, value: Text }
 
+// Text that's pasted from a document often has these, and they look like any other space.
+const no_break_space = "\u{a0}"
+
 pub fn parse(text: Str) -> List<Entry> {
   var entries = List<Entry>()
   for index, whole_line in text.trim_prefix("\u{feff}").lines() {
     line = index + 1
-    content = unicode.trim(whole_line).replace("\t", " ")
+    content = unicode.trim(whole_line).replace("\t", " ").replace(no_break_space, " ")
     if content.is_empty() or content.starts_with("#") { continue }
 
     // Names are printed in the report, where a control character could hide or forge a line.

@@ -9,6 +9,8 @@ test "entries are read past comments, blank lines, a byte-order mark and CR LF" 
   ]
 }
 
+expect parse("component a\n license: A\u{a0}OR B")[0].fields[0].value == "A OR B"
+
 fn refusal(action: fn() fails Mistake) -> Text {
   action() catch mistake { return "{mistake.line}: {mistake.message}" }
   "accepted"
