@@ -159,23 +159,16 @@ fn search(product: Product, passage: Passage) -> List<Arrival> {
   arrivals[root] = :started
   var queue: List<Id> = [root], next = 0
   while next < queue.size {
-    invariant is_sound(product, passage, arrivals)
-    invariant every i, id in queue {
-      id < arrivals.size and arrivals[id] is not :never_came and arrivals[id].depth() <= i
-    }
-
+    // Every component that's reached is in the queue, and those before `next` are explored.
     invariant every id, arrival in arrivals { arrival is :never_came or queue.has(id) }
     invariant every i in 0..next { is_explored(product, passage, arrivals, queue[i]) }
 
     parent = queue[next]
     for at, step in product.components[parent].includes {
-      invariant next < queue.size and queue[next] == parent
-      invariant is_sound(product, passage, arrivals)
       invariant every i, id in queue {
         id < arrivals.size and arrivals[id] is not :never_came and arrivals[id].depth() <= i
       }
 
-      invariant every id, arrival in arrivals { arrival is :never_came or queue.has(id) }
       invariant every i in 0..next { is_explored(product, passage, arrivals, queue[i]) }
       invariant every done in product.components[parent].includes[..at] {
         if passage.allows(done.how) { arrivals[done.child] is not :never_came }

@@ -42,8 +42,9 @@ fn Question.answer(self) -> Verdict {
 
   var choices = List<Choice>(), blockers = List<Blocker>(), doubts = List<Id>()
   for id, component in @routes.product.components {
-    invariant every choice in choices { @is_safe(choice) }
+    // Each list only has components that belong there, and each component so far is in a list.
     invariant every blocker in blockers { @is_to_blame(blocker) }
+    invariant every choice in choices { @is_safe(choice) }
     invariant every doubt in doubts { @is_in_doubt(doubt) }
     invariant every done in 0..id {
       @offer(done) is none
@@ -103,17 +104,9 @@ fn Question.explain(self, id: Id, obstacles: [License]) -> List<Clash> {
   }
 
   var found = List<Clash>()
-  for at, license in obstacles {
-    invariant every done in obstacles[..at] {
-      if @has_clash(id, done) { found.any(clash => clash.license == done) }
-    }
-
+  for license in obstacles {
     terms = @policy.terms(license) else panic("an unknown license has no clash")
     for position, obligation in terms.imposes {
-      invariant every done in obstacles[..at] {
-        if @has_clash(id, done) { found.any(clash => clash.license == done) }
-      }
-
       invariant if terms.imposes[..position].any(each => @clashes(id, each)) {
         found.any(clash => clash.license == license)
       }
