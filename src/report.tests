@@ -159,6 +159,7 @@ fn World.expect_clashes(self, candidate: Str, component: Str, lines: [Str]) {
     (license, some(rest)) = pair[0].trim().cut_text(" imposes ") else panic("expected a clash")
     obligation = rest.cut(':').0
     expect @imposes[license].has(obligation) and @conflicts[candidate].has(obligation)
+    expect @offers[component].alternatives.any(way => way.has(license))
     @expect_chain(pair[1], obligation, component)
     blamed.add(license)
   }
