@@ -19,3 +19,16 @@
    declared.
 6. Every legal judgment is our lawyer's: what a license imposes, what an exception changes, which
    inclusions an obligation passes through, and what it conflicts with.
+
+## Other rules that a user would notice
+- A component that no chain leads to is refused, since a forgotten inclusion could hide a clash.
+- Components may be shared, included in several ways, or part of a cycle. A shared one is taken
+  under one alternative, which has to suit every chain to it.
+- Licenses and operators match in any ASCII case. Components and obligations have to match exactly.
+- Any words between operators are a license's name, so `Public Domain` and `MIT/X11` are unknown
+  licenses unless the table has them. A `#` in an expression is refused.
+- A clash shows one shortest chain, so removing that chain may uncover another.
+- Where several alternatives work, the first that's written is taken.
+- An unknown license in an alternative that isn't needed is reported, but the candidate still works.
+- An unknown field, a repeated entry or a name that isn't declared is refused with its file and line.
+  So are control characters, and parentheses that are nested 1,000 deep.
