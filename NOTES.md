@@ -31,4 +31,4 @@
 - Where several alternatives work, the first that's written is taken.
 - An unknown license in an alternative that isn't needed is reported, but the candidate still works.
 - An unknown field, a repeated entry or a name that isn't declared is refused with its file and line.
-  So are control characters, and parentheses that are nested 1,000 deep.
+  So are control characters, even in a comment, and parentheses that are nested 1,000 deep.

@@ -19,13 +19,14 @@ pub fn parse(text: Str) -> List<Entry> {
   for index, whole_line in text.trim_prefix("\u{feff}").lines() {
     line = index + 1
     content = unicode.trim(whole_line).replace("\t", " ").replace(no_break_space, " ")
-    if content.is_empty() or content.starts_with("#") { continue }
 
-    // Names are printed in the report, where a control character could hide or forge a line.
+    // Names are printed in the report, where a control character could hide or forge a line. And
+    // an editor may end a comment at one, such as a lone CR, and show the rest as another line.
     if content.chars.any(c => c.is_unsafe_to_print()) {
       fail Mistake { line, message: "the line has a control character" }
     }
 
+    if content.is_empty() or content.starts_with("#") { continue }
     if whole_line[0] is ' ' | '\t' {
       if entries.is_empty() {
         fail Mistake { line, message: "a field needs a heading above it" }

@@ -29,6 +29,18 @@ test "a malformed line is refused" {
   expect parse_refusal("component a\u{1b}[2J") == "1: the line has a control character"
 }
 
+test "a comment can't swallow what an editor shows as the next line" {
+  line_break = each("\r", "\u{b}", "\u{c}", "\u{85}", "\u{2028}", "\u{2029}")
+  indent = each("", " ")
+  expect parse_refusal("product app\n{indent}# note{line_break} linked: lib\n")
+    == "2: the line has a control character"
+}
+
+test "a comment may have tabs, and a line may be only a page break" {
+  expect parse("#\tnote\r\r\n\u{c}\nproduct app")
+    == [Entry { line: 3, kind: "product", name: "app" }]
+}
+
 test "a list may take several lines" {
   entry = parse("component a\n linked: b, c\n copied: d,\n linked: e")[0]
   expect entry.items("linked").map(item => "{item.line} {item.value}") == ["2 b", "2 c", "4 e"]
