@@ -8,6 +8,9 @@
   that isn't in the table, so it leaves the candidate undecided, as it would anywhere else.
 - **Does the table's silence mean that there's no conflict?** Only for a license that has a
   `conflicts` line. Without one, the lawyer hasn't assessed it as a candidate, and it's undecided.
+- **Should a name of several words be refused before an `OR`?** A remark with no punctuation, as in
+  `GPL-3.0-only not BSD or MIT`, has the same form as `Public Domain or MIT`. Both are read as
+  offering MIT, and the words before the `or` are reported as an unknown license.
 
 ## Rules that must always hold
 1. We're never told that a candidate works unless every component can be taken under licenses that
@@ -26,7 +29,11 @@
   under one alternative, which has to suit every chain to it.
 - Licenses and operators match in any ASCII case. Components and obligations have to match exactly.
 - Any words between operators are a license's name, so `Public Domain` and `MIT/X11` are unknown
-  licenses unless the table has them. A `#` in an expression is refused.
+  licenses unless the table has them. A `#` in an expression is refused, and so is a `//` that isn't
+  part of a URL.
+- Other punctuation may begin a comment too, so an `OR` after it is refused, as in `A ; not B or C`.
+  A name that has some needs parentheses there: `(Apache License, Version 2.0) OR MIT`. One of
+  `-._/:+'` between letters or digits doesn't count, and nor does a final `+`.
 - A clash shows one shortest chain, so removing that chain may uncover another.
 - Where several alternatives work, the first that's written is taken.
 - An unknown license in an alternative that isn't needed is reported, but the candidate still works.

@@ -1,4 +1,5 @@
 // License expressions, such as "MIT OR (GPL-2.0-only WITH Classpath-exception-2.0 AND Zlib)".
+import unicode
 
 // A license's name. One that has an exception is a license of its own, named "A WITH B", because
 // only the lawyer's table can say what the exception changes.
@@ -15,6 +16,7 @@ pub table SyntaxError | message: Str {
   unopened            | "a parenthesis is closed but wasn't opened"
   too_deep            | "the parentheses are nested too deeply"
   comment             | "a comment needs a line of its own"
+  doubtful_or         | "an OR may be in a comment. If not, put the name before it in parentheses"
   not_single          | "expected a single license, with no AND or OR"
 }
 
@@ -24,6 +26,7 @@ pub fn key(license: Str) -> Text { license.lower_ascii() }
 // WITH binds tightest, then AND, then OR.
 pub fn parse(text: Str) -> Expression {
   var tokens = tokenize(text)
+  if has_doubtful_or(tokens) { fail SyntaxError.doubtful_or }
   expression = parse_choice(edit tokens) catch TooDeep(_) { fail SyntaxError.too_deep }
   if tokens.first() is some(token) { fail token.unexpected() }
   expression
@@ -71,7 +74,8 @@ pub fn Expression.written(self) -> Text {
 }
 
 fn Expression.written_as_operand(self) -> Text {
-  if self is :license(license) { license } else { "({@written()})" }
+  if self is :license(license) and license.words().all(word => is_plain(word)) { return license }
+  "({@written()})"
 }
 
 type Token = word(Text) | and_operator | or_operator | with_operator | open | close
@@ -80,8 +84,7 @@ fn tokenize(text: Str) -> Deque<Token> {
   var tokens = Deque<Token>()
   spaced = text.replace("(", " ( ").replace(")", " ) ")
   for word in spaced.words() {
-    // Otherwise "A # not B or C" would be read as offering C.
-    if word.has('#') { fail SyntaxError.comment }
+    if starts_comment(word) { fail SyntaxError.comment }
     tokens.push_back(match word.upper_ascii() {
       "AND" => :and_operator
       "OR" => :or_operator
@@ -93,6 +96,38 @@ fn tokenize(text: Str) -> Deque<Token> {
   }
 
   tokens
+}
+
+// A license may be named by its URL, so the slashes in "https://" don't count.
+fn starts_comment(word: Str) -> Bool { word.has('#') or word.replace("://", "").contains("//") }
+
+// People mark comments in too many ways to list, and "A ; not B or C" mustn't be read as offering
+// C. So any word that isn't plain may begin a comment, unless it's in a group that has been closed.
+fn has_doubtful_or(tokens: Deque<Token>) -> Bool {
+  var depth = 0, comment_depth: Int? = none
+  for token in tokens {
+    match token {
+      :word(word) => if comment_depth is none and not is_plain(word) { comment_depth = depth }
+      :open => depth += 1
+      :close => {
+        if comment_depth == depth { comment_depth = none }
+        depth -= 1
+      }
+      :or_operator => if comment_depth is not none { return true }
+      :and_operator | :with_operator => {}
+    }
+  }
+
+  false
+}
+
+const joiners = ascii_set("-._/:+'")
+
+// A plain word is runs of letters and digits with one joiner between them, and may end in a plus.
+fn is_plain(word: Str) -> Bool {
+  word.trim_suffix("+").split_in(joiners).all(run => {
+    not run.is_empty() and run.chars.all(c => unicode.is_letter(c) or unicode.is_digit(c))
+  })
 }
 
 // Says what's wrong when this token follows a complete expression.

@@ -27,6 +27,35 @@ test "a malformed expression is refused" {
   expect parse(each("A # was A or B", "A# was A or B")) fails :comment
 }
 
+test "a comment after a license is refused" {
+  expect parse(each("A // note", "A// note", "A //not B or C", "A OR B // note")) fails :comment
+}
+
+test "an OR in a comment is never an alternative, however the comment is marked" {
+  license = each("A", "A WITH x", "B AND A", "B OR A", "(A)")
+  mark = each(" ; ", ";", " -- ", "--", " - ", " — ", " /* ", " % ", ", ", ". ", ": ", " <!-- ")
+  comment = each("not B or C", "was B OR C", " or C", "B AND (C) OR D", "B AND (C OR D)")
+  expect parse(license + mark + comment) fails :doubtful_or
+}
+
+// With no space before it, "or" isn't an operator, so nothing is offered but an unknown license.
+expect parse("A;or C") == :license("A;or C")
+
+test "a name with punctuation only needs parentheses before an OR" {
+  name = each("Apache License, Version 2.0", "EPL - v 1.0", "MIT*", "https://example.com/terms")
+  expect parse(name) == :license(name)
+  expect parse("A OR {name}") == :one_of([:license("A"), :license(name)])
+  expect parse("{name} AND A") == :all_of([:license(name), :license("A")])
+  expect parse("({name}) OR A") == :one_of([:license(name), :license("A")])
+  expect parse("{name} OR A") fails :doubtful_or
+}
+
+test "a name of plain words needs no parentheses" {
+  name =
+    each("Public Domain", "MIT/X11", "GPL-2.0+", "DocumentRef-a:LicenseRef-b_c", "LiLiQ Québec")
+  expect parse("{name} {each("OR", "or")} A") == :one_of([:license(name), :license("A")])
+}
+
 expect parse("(".repeat(5000)) fails :too_deep
 expect parse_license("A with x") == "A WITH x"
 expect parse_license("A OR B") fails :not_single
@@ -39,6 +68,7 @@ table Piece | text: Str {
   open      | "("
   close     | "C)"
   then_and  | "AND"
+  marked    | "(D, v2) OR"
 }
 
 test "what is written reads back the same" (pieces: List<Piece>) {

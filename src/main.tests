@@ -122,3 +122,18 @@ test "bad input gets a message and no report" with scenarios {
     expect run_command("parts table").exit_code == 2
   })
 }
+
+test "a comment can't hide a clash" with scenarios {
+  with_example(() => {
+    start = "product app\n linked: lib\ncomponent lib\n license: GPL-3.0-only"
+    write_file("parts", "{start} // not BSD or MIT")
+    expect run_command("parts table MIT") == refused("parts:4: a comment needs a line of its own")
+
+    write_file("parts", "{start} -- not BSD or MIT")
+    expect run_command("parts table MIT")
+      == refused("parts:4: {expression.SyntaxError.doubtful_or.message}")
+
+    write_file("parts", start.replace(" linked:", " build-only: lib\n # note\r linked:"))
+    expect run_command("parts table MIT") == refused("parts:3: the line has a control character")
+  })
+}
