@@ -27,6 +27,8 @@
 - A component that no chain leads to is refused, since a forgotten inclusion could hide a clash.
 - Components may be shared, included in several ways, or part of a cycle. A shared one is taken
   under one alternative, which has to suit every chain to it.
+- The name of the product or a component can't have a comma, or `->`, which would read as a step of
+  a chain.
 - Licenses and operators match in any ASCII case. Components and obligations have to match exactly.
 - Any words between operators are a license's name, so `Public Domain` and `MIT/X11` are unknown
   licenses unless the table has them. A `#` in an expression is refused, and so is a `//` that isn't

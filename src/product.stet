@@ -1,5 +1,6 @@
 // The component list: a product, its components, and how each one is included.
 import graph
+import unicode
 import ./entries { Entry }
 import ./expression { Expression }
 
@@ -48,11 +49,23 @@ fn assign_ids(listed: [Entry]) -> Map<Text, Id> {
     kind = if id == root { "product" } else { "component" }
     if entry.kind != kind { fail entry.mistake("expected '{kind} NAME'") }
     if entry.name.has(',') { fail entry.mistake("a name can't have a comma") }
+    if shows_arrow(entry.name) { fail entry.mistake("a name can't have '->'") }
     if ids.has(entry.name) { fail entry.mistake("'{entry.name}' is listed twice") }
     ids[entry.name] = id
   }
 
   ids
+}
+
+// A chain is printed with arrows, so one in a name would read as an inclusion that nobody declared.
+fn shows_arrow(name: Str) -> Bool {
+  var previous: Char = ' '
+  for c in name.chars {
+    if previous == '-' and c == '>' { return true }
+    if not unicode.is_default_ignorable(c) { previous = c }  // An invisible one doesn't part them.
+  }
+
+  false
 }
 
 fn parse_component(entry: Entry, ids: Map<Text, Id>) -> Component {

@@ -45,3 +45,12 @@ test "a component that the product doesn't lead to is refused" {
   expect refusal("product app\ncomponent a\n license: MIT\n linked: a")
     == "2: nothing in the product includes 'a'"
 }
+
+test "a name can't pass for a step of a chain" {
+  name = each("a -copied-> b", "a -linked->", "-build-only-> b", "a -copied-\u{200b}> b")
+  expect refusal("product {name}") == "1: a name can't have '->'"
+  expect refusal("product app\n linked: {name}\ncomponent {name}\n license: MIT")
+    == "3: a name can't have '->'"
+}
+
+expect refusal("product tiny-json >= 2.0 <legacy>") == "accepted"
