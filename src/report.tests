@@ -5,11 +5,13 @@ import random
 
 const kinds = ["copied", "linked", "build-only"]
 const obligation_names = ["o1", "o2", "o3"]
-const known_licenses = ["A", "B", "C", "A WITH x"]
-const unknown_licenses = ["U", "B WITH x"]
+
+// The model keeps these names in capitals, and the files spell them in any case.
+const known_licenses = ["A", "B", "CC D-1.0", "A WITH X"]
+const unknown_licenses = ["U", "A+", "B WITH X"]
 
 // An expression's text, and each set of licenses that satisfies it.
-data Offer { text: Text, alternatives: List<List<Text>> }
+data Offer { text: Text, alternatives: List<List<Text>>, is_bare_choice: Bool = false }
 data Edge { parent: Text, kind: Text, child: Text }
 
 data World {
@@ -17,7 +19,9 @@ data World {
   edges: List<Edge> = [],
   passes: Map<Text, List<Text>> = Map(),
   imposes: Map<Text, List<Text>> = Map(),
-  conflicts: Map<Text, List<Text>> = Map(),
+  conflicts: Map<Text, List<Text>> = Map(),  // A license with no 'conflicts' line isn't here.
+  headings: List<Text> = [],                 // The table's licenses, as it spells them.
+  candidates: List<Text> = [],
 }
 
 fn pick(edit rng: random.Rng, words: [Str]) -> Text { words[rng.below(words.size)] }
@@ -31,28 +35,61 @@ fn pick_some(edit rng: random.Rng, words: [Str]) -> List<Text> {
   picked
 }
 
-fn random_offer(edit rng: random.Rng, depth: Int) -> Offer {
-  if depth == 0 or rng.below(3) == 0 {
-    name = if rng.below(8) == 0 {
-      pick(edit rng, unknown_licenses)
-    } else {
-      pick(edit rng, known_licenses)
-    }
-
-    return Offer { text: name, alternatives: [[name]] }
+fn in_any_case(edit rng: random.Rng, text: Str) -> Text {
+  var out = ""
+  for letter in text.bytes {
+    out.push(if rng.below(3) == 0 { letter.lower_ascii() } else { letter })
   }
 
-  left = random_offer(edit rng, depth - 1)
-  right = random_offer(edit rng, depth - 1)
+  out
+}
+
+// The report keeps a name's spelling, but always has WITH in capitals.
+fn as_reported(name: Str) -> Text {
+  name.words().map(word => if word.upper_ascii() == "WITH" { "WITH" } else { word }).join(" ")
+}
+
+fn Offer.in_parentheses(self) -> Offer { Offer { text: "({@text})", alternatives: @alternatives } }
+
+// An OR only needs parentheses inside an AND.
+fn Offer.as_factor(self) -> Text {
+  if @is_bare_choice { "({@text})" } else { @text }
+}
+
+fn random_offer(edit rng: random.Rng, depth: Int) -> Offer {
+  offer = if depth == 0 or rng.below(3) == 0 {
+    random_license(edit rng)
+  } else {
+    random_pair(edit rng, depth - 1)
+  }
+
+  if rng.below(5) == 0 { offer.in_parentheses() } else { offer }
+}
+
+fn random_license(edit rng: random.Rng) -> Offer {
+  name = if rng.below(8) == 0 {
+    pick(edit rng, unknown_licenses)
+  } else {
+    pick(edit rng, known_licenses)
+  }
+
+  text = in_any_case(edit rng, name)
+  Offer { text, alternatives: [[as_reported(text)]] }
+}
+
+fn random_pair(edit rng: random.Rng, depth: Int) -> Offer {
+  left = random_offer(edit rng, depth)
+  right = random_offer(edit rng, depth)
   if rng.below(2) == 0 {
     return Offer {
-      text: "({left.text} OR {right.text})",
+      text: "{left.text} {in_any_case(edit rng, "OR")} {right.text}",
       alternatives: left.alternatives + right.alternatives,
+      is_bare_choice: true,
     }
   }
 
   Offer {
-    text: "{left.text} AND {right.text}",
+    text: "{left.as_factor()} {in_any_case(edit rng, "AND")} {right.as_factor()}",
     alternatives: left.alternatives.flat_map(
       first => right.alternatives.map(second => first + second)
     ),
@@ -63,13 +100,21 @@ fn random_world(seed: u64) -> World {
   var rng = random.new(seed), world = World {}
   for name in obligation_names { world.passes[name] = pick_some(edit rng, kinds) }
   for name in known_licenses {
+    world.headings.push(in_any_case(edit rng, name))
     world.imposes[name] = pick_some(edit rng, obligation_names)
-    world.conflicts[name] = pick_some(edit rng, obligation_names)
+    if rng.below(6) > 0 {
+      world.conflicts[name] = pick_some(edit rng, obligation_names)
+    }
+
+    world.candidates.push(in_any_case(edit rng, name))
   }
 
-  // Each component has an earlier parent. The second, if any, makes diamonds and cycles.
-  all_names = ["app", "p", "q", "r", "s", "t"]
-  names = all_names[..1 + rng.below(6)]
+  if rng.below(2) == 0 { world.candidates.push(pick(edit rng, unknown_licenses)) }
+  rng.shuffle(edit world.candidates)
+
+  // Each component has an earlier parent. Any others make diamonds, shortcuts and cycles.
+  all_names = ["app", "p", "q", "r", "s", "t", "u"]
+  names = all_names[..1 + rng.below(all_names.size)]
   for at in 1..names.size {
     child = names[at]
     world.offers[child] = random_offer(edit rng, 3)
@@ -79,7 +124,7 @@ fn random_world(seed: u64) -> World {
       child,
     })
 
-    if rng.below(2) == 0 {
+    for _ in 0..rng.below(3) {
       world.edges.push(Edge { parent: pick(edit rng, names), kind: pick(edit rng, kinds), child })
     }
   }
@@ -108,43 +153,56 @@ fn World.lawyers_table(self) -> Text {
     out.add("obligation {name}\n means: do {name}\n passes: {listed(passed)}\n")
   }
 
-  for name, imposed in @imposes {
-    out.add("license {name}\n imposes: {listed(imposed)}\n conflicts: {listed(@conflicts[name])}\n")
+  for name in @headings {
+    out.add("license {name}\n imposes: {listed(@imposed_by(name))}\n")
+    if @conflicts.get(name.upper_ascii()) is some(names) {
+      out.add(" conflicts: {listed(names)}\n")
+    }
   }
 
   out
 }
 
-fn World.is_carried_up(self, obligation: Str, component: Str) -> Bool {
-  var bound = Set<Text>()
-  bound.add(component)
-  for _ in 0..@offers.size {
-    for edge in @edges {
-      if bound.has(edge.child) and @passes[obligation].has(edge.kind) { bound.add(edge.parent) }
-    }
+fn World.is_known(self, license: Str) -> Bool { @imposes.has(license.upper_ascii()) }
+
+fn World.imposed_by(self, license: Str) -> List<Text> {
+  @imposes.get(license.upper_ascii()) else []
+}
+
+// Returns the fewest inclusions that carry the obligation up to the product, if any do.
+fn World.steps_up(self, obligation: Str, component: Str) -> Int? {
+  var bound: List<Text> = [component]
+  for steps in 1..=@offers.size {
+    bound = @edges
+      .filter(edge => bound.has(edge.child) and @passes[obligation].has(edge.kind))
+      .map(edge => edge.parent)
+    if bound.has("app") { return steps }
   }
 
-  bound.has("app")
+  none
 }
 
 fn World.carried(self, component: Str, licenses: [Text]) -> List<Text> {
-  known = licenses.filter(license => @imposes.has(license))
-  known.flat_map(license => @imposes[license]).filter(each => @is_carried_up(each, component))
+  imposed = licenses.flat_map(license => @imposed_by(license))
+  imposed.filter(each => @steps_up(each, component) is not none)
+}
+
+fn World.clashing(self, candidate: Str, component: Str, licenses: [Text]) -> List<Text> {
+  @carried(component, licenses).filter(each => @conflicts[candidate.upper_ascii()].has(each))
 }
 
 fn World.ways_out(self, candidate: Str, component: Str) -> List<List<Text>> {
-  @offers[component].alternatives.filter(licenses => {
-    not @carried(component, licenses).any(each => @conflicts[candidate].has(each))
-  })
+  @offers[component].alternatives.filter(way => @clashing(candidate, component, way).is_empty())
 }
 
 fn World.first_safe_way(self, candidate: Str, component: Str) -> List<Text>? {
-  @ways_out(candidate, component).first_where(way => way.all(license => @imposes.has(license)))
+  @ways_out(candidate, component).first_where(way => way.all(license => @is_known(license)))
 }
 
 fn World.expect_chain(self, line: Str, obligation: Str, component: Str) {
   words = line.words().list()
   expect words[0] == "app" and words.last() == component
+  expect @steps_up(obligation, component) == words.size / 2
   for at in 1..words.size by 2 {
     kind = words[at].trim_prefix("-").trim_suffix("->")
     expect @edges.has(Edge { parent: words[at - 1], kind, child: words[at + 1] })
@@ -154,16 +212,16 @@ fn World.expect_chain(self, line: Str, obligation: Str, component: Str) {
 
 // `lines` has a clash and then its chain, for each clash that's shown for the component.
 fn World.expect_clashes(self, candidate: Str, component: Str, lines: [Str]) {
-  var blamed = Set<Text>()
+  var blamed = Map<Text, List<Text>>()
   for pair in lines.chunks(2) {
     (license, some(rest)) = pair[0].trim().cut_text(" imposes ") else panic("expected a clash")
     obligation = rest.cut(':').0
-    expect @imposes[license].has(obligation) and @conflicts[candidate].has(obligation)
     expect @offers[component].alternatives.any(way => way.has(license))
     @expect_chain(pair[1], obligation, component)
-    blamed.add(license)
+    blamed.get_or_insert(license, []).push(obligation)
   }
 
+  for license, shown in blamed { expect shown == @clashing(candidate, component, [license]) }
   expect @offers[component].alternatives.all(way => way.any(license => blamed.has(license)))
 }
 
@@ -200,8 +258,27 @@ fn World.expect_plan(self, candidate: Str, section: Str) {
   }
 }
 
-// Checks a candidate's section, and returns the verdict that the summary should give.
-fn World.expect_section(self, candidate: Str, section: Str) -> Text {
+table Outcome       | word: Str {
+  works             | "works"
+  blocked           | "blocked"
+  needs_unknown     | "undecided"
+  unknown_candidate | "undecided"
+  no_conflicts_line | "undecided"
+}
+
+// Checks a candidate's section, and returns the outcome that the summary should give.
+fn World.expect_section(self, candidate: Str, section: Str) -> Outcome {
+  if not @is_known(candidate) {
+    expect section.trim() == "{candidate} is undecided, because it's an unknown license."
+    return :unknown_candidate
+  }
+
+  if not @conflicts.has(candidate.upper_ascii()) {
+    expect section.trim()
+      == "{candidate} is undecided, because the table has no 'conflicts' line for it."
+    return :no_conflicts_line
+  }
+
   blockers = @offers.keys().filter(name => @ways_out(candidate, name).is_empty())
   if not blockers.is_empty() {
     expect section.starts_with("{candidate} is blocked by {blockers.size} component")
@@ -210,25 +287,25 @@ fn World.expect_section(self, candidate: Str, section: Str) -> Text {
       @expect_clashes(candidate, name, lines_below(section, "  {name},"))
     }
 
-    return "blocked"
+    return :blocked
   }
 
   doubts = @offers.keys().filter(name => @first_safe_way(candidate, name) is none)
   if not doubts.is_empty() {
     expect section.starts_with("{candidate} is undecided") and components_named(section) == doubts
-    return "undecided"
+    return :needs_unknown
   }
 
   expect section.starts_with("{candidate} works.")
   @expect_plan(candidate, section)
-  "works"
+  :works
 }
 
 fn World.expect_unknowns(self, printed: Str) {
   var expected = Set<Text>()
   for name, offer in @offers {
     for license in offer.alternatives.flat_map(way => way) {
-      if not @imposes.has(license) { expected.add("  {license}, in {name}") }
+      if not @is_known(license) { expected.add("  {license}, in {name}") }
     }
   }
 
@@ -236,35 +313,33 @@ fn World.expect_unknowns(self, printed: Str) {
     == expected.keys().sorted().join("\n")
 }
 
-// Returns the verdicts that it checked.
-fn expect_agreement(world: World) -> List<Text> {
-  candidates = world.conflicts.keys()
+// Returns the outcomes that it checked.
+fn expect_agreement(world: World) -> List<Outcome> {
+  candidates = world.candidates.map(name => as_reported(name))
   report = Report(
     Routes(product.parse(world.component_list())),
     policy.parse(world.lawyers_table()),
-    candidates,
+    world.candidates.map(name => expression.parse_license(name)),
   )
   printed = report.written()
   world.expect_unknowns(printed)
 
   paragraphs = printed.split_text("\n\n").list()
-  var seen = List<Text>()
+  var seen = List<Outcome>()
   for at, section in paragraphs.last_items(candidates.size) {
-    verdict = world.expect_section(candidates[at], section)
-    expect paragraphs[0].lines()[at + 1] == "  {candidates[at].pad_end(8)}  {verdict}"
-    seen.push(verdict)
+    outcome = world.expect_section(candidates[at], section)
+    expect paragraphs[0].lines()[at + 1] == "  {candidates[at].pad_end(8)}  {outcome.word}"
+    seen.push(outcome)
   }
 
-  expect report.any_works() == seen.has("works")
+  expect report.any_works() == seen.has(:works)
   seen
 }
 
 test "the report agrees with the model" (seed: u64) { _ = expect_agreement(random_world(seed)) }
 
-test "the random worlds reach each verdict often" {
-  var seen = List<Text>()
+test "the random worlds reach each outcome often" {
+  var seen = List<Outcome>()
   for seed in 0..300 { seen.append(expect_agreement(random_world(u64(seed)))) }
-  for verdict in ["works", "blocked", "undecided"] {
-    expect seen.count(each => each == verdict) > 100
-  }
+  for outcome in Outcome.all { expect seen.count(each => each == outcome) > 100 }
 }
