@@ -20,7 +20,10 @@ pub table SyntaxError | message: Str {
   not_single          | "expected a single license, with no AND or OR"
 }
 
-// Two names stand for the same license if they have the same key.
+// Two names stand for the same license if they differ in nothing but ASCII case.
+pub spec fn is_same_license(a: Str, b: Str) -> Bool { a.bytes.equals_no_case_ascii(b.bytes) }
+
+// Two names have the same key exactly if they stand for the same license.
 pub fn key(license: Str) -> Text { license.lower_ascii() }
 
 // WITH binds tightest, then AND, then OR.

@@ -1,8 +1,8 @@
 // The lawyer's table, which is the only source of legal judgments.
 import ./entries { Entry, Field }
-import ./expression { License }
+import ./expression { License, is_same_license }
 import ./product { How }
-import ./routes { Passage }
+import ./routes { Passage, passes }
 
 pub data Obligation { name: Text, meaning: Text, passage: Passage }
 
@@ -17,9 +17,20 @@ pub data Terms {
 }
 
 pub type Policy { terms_by_key: Map<Text, Terms> }
+  claim every key, terms in @terms_by_key { key == terms.name.lower_ascii() }
 
-// Returns none for an unknown license.
+// Returns none for an unknown license. The claims about verdicts call this too, so its own claims
+// say what it finds without using keys.
 pub fn Policy.terms(self, license: Str) -> read Terms? {
+  claim if result is some(found) {
+    is_same_license(found.name, license)
+      and any _, listed in @terms_by_key { identical(listed, found) }
+  }
+
+  claim every _, listed in @terms_by_key {
+    if is_same_license(listed.name, license) { result is some(found) and identical(found, listed) }
+  }
+
   @terms_by_key.get(expression.key(license))
 }
 
@@ -64,15 +75,23 @@ fn parse_obligation(entry: Entry) -> Obligation {
   }
 
   items = parse_list(entry, "passes") else fail entry.lacks("passes")
+  passage = parse_passage(items)
+  Obligation { name: entry.name, meaning: entry.single("means").value, passage }
+}
+
+fn parse_passage(items: [Field]) -> Passage {
+  // An obligation passes through a kind of inclusion exactly if the table lists that kind.
+  claim if succeeds {
+    every how: How {
+      passes(result, how) == items.any(item => item.value == how.word)
+    }
+  }
+
   hows = items.map(item => parse_how(item))
-  Obligation {
-    name: entry.name,
-    meaning: entry.single("means").value,
-    passage: Passage {
-      copied: hows.has(:copied),
-      linked: hows.has(:linked),
-      build_only: hows.has(:build_only),
-    },
+  Passage {
+    copied: hows.has(:copied),
+    linked: hows.has(:linked),
+    build_only: hows.has(:build_only),
   }
 }
 

@@ -15,7 +15,16 @@ const all_passages = [
   Passage { copied: true, linked: true, build_only: true },
 ]
 
-pub fn Passage.allows(self, how: How) -> Bool {
+// The claims use this, and never `allows`, so that a slip in the code can't change them too.
+pub spec fn passes(passage: Passage, how: How) -> Bool {
+  (how is :copied and passage.copied)
+    or (how is :linked and passage.linked)
+    or (how is :build_only and passage.build_only)
+}
+
+fn Passage.allows(self, how: How) -> Bool {
+  claim result == passes(self, how)
+
   match how {
     :copied => @copied
     :linked => @linked
@@ -33,7 +42,7 @@ pub spec fn is_chain(product: Product, passage: Passage, chain: [Inclusion], to:
   stop(chain, chain.size) == to and every at, step in chain {
     0 <= stop(chain, at) < product.components.size
       and product.components[stop(chain, at)].includes.has(step)
-      and passage.allows(step.how)
+      and passes(passage, step.how)
   }
 }
 
@@ -103,7 +112,7 @@ pub fn Routes.chain(self, passage: Passage, to: Id) -> List<Inclusion> {
       above = if i + 1 < chain.size { chain[i + 1].child } else { at }
       above < arrivals.size
         and @product.components[above].includes.has(step)
-        and passage.allows(step.how)
+        and passes(passage, step.how)
     }
 
     chain.push(Inclusion { how, child: at })
@@ -128,7 +137,7 @@ spec fn is_sound(product: Product, passage: Passage, arrivals: [Arrival]) -> Boo
         and depth == arrivals[parent].depth() + 1
         and depth <= 1 << 48  // The chain fits in a List.
         and arrivals[parent] is not :never_came
-        and passage.allows(how)
+        and passes(passage, how)
         and any step in product.components[parent].includes {
           step.how == how and step.child == child
         }
@@ -145,7 +154,7 @@ spec fn is_complete(product: Product, passage: Passage, arrivals: [Arrival]) -> 
 
 spec fn is_explored(product: Product, passage: Passage, arrivals: [Arrival], parent: Int) -> Bool {
   0 <= parent < product.components.size and every step in product.components[parent].includes {
-    if passage.allows(step.how) {
+    if passes(passage, step.how) {
       step.child < arrivals.size and arrivals[step.child] is not :never_came
     }
   }
@@ -171,7 +180,7 @@ fn search(product: Product, passage: Passage) -> List<Arrival> {
 
       invariant every i in 0..next { is_explored(product, passage, arrivals, queue[i]) }
       invariant every done in product.components[parent].includes[..at] {
-        if passage.allows(done.how) { arrivals[done.child] is not :never_came }
+        if passes(passage, done.how) { arrivals[done.child] is not :never_came }
       }
 
       if passage.allows(step.how) and arrivals[step.child] is :never_came {
