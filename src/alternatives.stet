@@ -29,6 +29,11 @@ pub spec fn are_unavoidable(licenses: [License], offer: Expression) -> Bool {
   }
 }
 
+// None of these licenses comes from outside the expression.
+pub spec fn are_mentioned(licenses: [License], offer: Expression) -> Bool {
+  every license in licenses { offer.mentions(license) }
+}
+
 // Looks for the first alternative that has no barred license.
 pub fn avoid(offer: Expression, is_barred: pure fn(Str) -> Bool) -> Attempt {
   claim if result is :possible(taken) {
@@ -37,6 +42,10 @@ pub fn avoid(offer: Expression, is_barred: pure fn(Str) -> Bool) -> Attempt {
 
   claim if result is :impossible(obstacles) {
     are_unavoidable(obstacles, offer) and every license in obstacles { is_barred(license) }
+  }
+
+  claim match result {
+    :possible(licenses) | :impossible(licenses) => are_mentioned(licenses, offer)
   }
 
   var obstacles = List<License>()
@@ -49,6 +58,7 @@ pub fn avoid(offer: Expression, is_barred: pure fn(Str) -> Bool) -> Attempt {
     :one_of(parts) => {
       for at, part in parts {
         invariant every license in obstacles { is_barred(license) }
+        invariant are_mentioned(obstacles, offer)
         invariant every tried in parts[..at] { are_unavoidable(obstacles, tried) }
 
         match avoid(part, is_barred) {
@@ -64,6 +74,7 @@ pub fn avoid(offer: Expression, is_barred: pure fn(Str) -> Bool) -> Attempt {
       for at, part in parts {
         invariant every license in obstacles { is_barred(license) }
         invariant every license in taken { not is_barred(license) }
+        invariant are_mentioned(obstacles, offer) and are_mentioned(taken, offer)
         invariant if is_possible {
           every tried in parts[..at] { suffice(taken, tried) }
         } else {

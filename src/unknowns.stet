@@ -17,7 +17,12 @@ pub fn find(product: Product, policy: Policy) -> List<Unknown> {
     }
   }
 
-  claim every unknown in result { policy.terms(unknown.license) is none }
+  claim every unknown in result {
+    policy.terms(unknown.license) is none
+      and unknown.component < product.components.size
+      and product.components[unknown.component].license is some(offer)
+      and offer.mentions(unknown.license)
+  }
 
   var found = List<Unknown>()
   for id, component in product.components {

@@ -1,5 +1,5 @@
 // Decides whether a product can be released under a candidate license.
-import ./alternatives { are_unavoidable, avoid, suffice }
+import ./alternatives { are_mentioned, are_unavoidable, avoid, suffice }
 import ./expression { Expression, License }
 import ./policy { Obligation, Policy }
 import ./product { Id, Inclusion }
@@ -98,7 +98,7 @@ fn Question.clashes(self, id: Id, obligation: Obligation) -> Bool {
 
 fn Question.explain(self, id: Id, obstacles: [License]) -> List<Clash> {
   require id < @routes.product.components.size
-  claim every clash in result { @is_real(id, clash) }
+  claim every clash in result { obstacles.has(clash.license) and @is_real(id, clash) }
   claim every license in obstacles {
     if @has_clash(id, license) { result.any(clash => clash.license == license) }
   }
@@ -159,9 +159,10 @@ spec fn Question.is_clear(self, id: Int, license: Str) -> Bool {
   }
 }
 
-// The chosen licenses are enough for the component, and each one is known and clear.
+// The chosen licenses are the component's own and are enough for it, and each is known and clear.
 spec fn Question.is_safe(self, choice: Choice) -> Bool {
   @offer(choice.component) is some(offer)
+    and are_mentioned(choice.taken, offer)
     and suffice(choice.taken, offer)
     and every license in choice.taken {
       @policy.terms(license) is not none and @is_clear(choice.component, license)
@@ -177,11 +178,13 @@ spec fn Question.is_real(self, id: Int, clash: Clash) -> Bool {
     and is_chain(@routes.product, clash.obligation.passage, clash.chain, id)
 }
 
-// The clashes are real, and every alternative of the component runs into one of them.
+// The clashes are real and are the component's own, and every alternative runs into one of them.
 spec fn Question.is_to_blame(self, blocker: Blocker) -> Bool {
   @offer(blocker.component) is some(offer)
     and are_unavoidable(blocker.clashes.map(clash => clash.license), offer)
-    and every clash in blocker.clashes { @is_real(blocker.component, clash) }
+    and every clash in blocker.clashes {
+      offer.mentions(clash.license) and @is_real(blocker.component, clash)
+    }
 }
 
 // The component has an alternative with no clash, though it may have an unknown license.
