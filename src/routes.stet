@@ -50,6 +50,13 @@ pub spec fn is_cut_off(product: Product, passage: Passage, to: Int) -> Bool {
   every chain: List<Inclusion> { not is_chain(product, passage, chain, to) }
 }
 
+// No chain to the component has fewer steps than this one.
+pub spec fn is_shortest(product: Product, passage: Passage, chain: [Inclusion], to: Int) -> Bool {
+  every other: List<Inclusion> {
+    if is_chain(product, passage, other, to) { chain.size <= other.size }
+  }
+}
+
 // How a search from the root first came to a component.
 type Arrival = never_came | started | came_from(parent: Id, how: How, depth: Size)
 
@@ -100,6 +107,7 @@ pub fn Routes.reaches(self, passage: Passage, to: Id) -> Bool {
 pub fn Routes.chain(self, passage: Passage, to: Id) -> List<Inclusion> {
   require to < @product.components.size, @reaches(passage, to)
   claim is_chain(@product, passage, result, to)
+  claim is_shortest(@product, passage, result, to)
   claim terminates
 
   arrivals = @arrivals(passage)
@@ -107,6 +115,7 @@ pub fn Routes.chain(self, passage: Passage, to: Id) -> List<Inclusion> {
   while arrivals[at] is :came_from(parent, how, _) {
     decreases arrivals[at].depth()
     invariant at < arrivals.size and arrivals[at] is not :never_came
+    invariant chain.size + arrivals[at].depth() == arrivals[to].depth()
     invariant (if chain.is_empty() { at } else { chain[0].child }) == to
     invariant every i, step in chain {
       above = if i + 1 < chain.size { chain[i + 1].child } else { at }
@@ -117,6 +126,12 @@ pub fn Routes.chain(self, passage: Passage, to: Id) -> List<Inclusion> {
 
     chain.push(Inclusion { how, child: at })
     at = parent
+  }
+
+  prove every other: List<Inclusion> {
+    if is_chain(@product, passage, other, to) { arrivals[to].depth() <= other.size }
+  } by {
+    misses_no_chain(@product, passage, arrivals, other, to)
   }
 
   chain.reverse()
@@ -133,7 +148,8 @@ spec fn is_sound(product: Product, passage: Passage, arrivals: [Arrival]) -> Boo
     match arrival {
       :never_came => child != root
       :started => child == root
-      :came_from(parent, how, depth) => parent < arrivals.size
+      :came_from(parent, how, depth) => child != root
+        and parent < arrivals.size
         and depth == arrivals[parent].depth() + 1
         and depth <= 1 << 48  // The chain fits in a List.
         and arrivals[parent] is not :never_came
@@ -145,7 +161,7 @@ spec fn is_sound(product: Product, passage: Passage, arrivals: [Arrival]) -> Boo
   }
 }
 
-// The search went on from every component that it came to.
+// The search went on from every component that it came to, and passed up no shortcut.
 spec fn is_complete(product: Product, passage: Passage, arrivals: [Arrival]) -> Bool {
   every parent, arrival in arrivals {
     arrival is :never_came or is_explored(product, passage, arrivals, parent)
@@ -153,9 +169,26 @@ spec fn is_complete(product: Product, passage: Passage, arrivals: [Arrival]) -> 
 }
 
 spec fn is_explored(product: Product, passage: Passage, arrivals: [Arrival], parent: Int) -> Bool {
-  0 <= parent < product.components.size and every step in product.components[parent].includes {
-    if passes(passage, step.how) {
-      step.child < arrivals.size and arrivals[step.child] is not :never_came
+  0 <= parent < product.components.size
+    and parent < arrivals.size
+    and arrivals[parent] is not :never_came
+    and every step in product.components[parent].includes {
+      if passes(passage, step.how) {
+        is_reached_within(arrivals, step.child, arrivals[parent].depth() + 1)
+      }
+    }
+}
+
+spec fn is_reached_within(arrivals: [Arrival], id: Int, steps: Int) -> Bool {
+  0 <= id < arrivals.size and arrivals[id] is not :never_came and arrivals[id].depth() <= steps
+}
+
+// The queue is in order of depth, and from `next` on it spans at most two depths.
+spec fn is_level_order(arrivals: [Arrival], queue: [Id], next: Int) -> Bool {
+  every i, first in queue {
+    every j, second in queue {
+      (if i <= j { arrivals[first].depth() <= arrivals[second].depth() })
+        and (if next <= i { arrivals[second].depth() <= arrivals[first].depth() + 1 })
     }
   }
 }
@@ -171,16 +204,18 @@ fn search(product: Product, passage: Passage) -> List<Arrival> {
     // Every component that's reached is in the queue, and those before `next` are explored.
     invariant every id, arrival in arrivals { arrival is :never_came or queue.has(id) }
     invariant every i in 0..next { is_explored(product, passage, arrivals, queue[i]) }
+    invariant every i, id in queue { is_reached_within(arrivals, id, i) }
+    invariant is_level_order(arrivals, queue, next)
 
     parent = queue[next]
     for at, step in product.components[parent].includes {
-      invariant every i, id in queue {
-        id < arrivals.size and arrivals[id] is not :never_came and arrivals[id].depth() <= i
-      }
-
+      invariant every i, id in queue { is_reached_within(arrivals, id, i) }
+      invariant is_level_order(arrivals, queue, next)
       invariant every i in 0..next { is_explored(product, passage, arrivals, queue[i]) }
       invariant every done in product.components[parent].includes[..at] {
-        if passes(passage, done.how) { arrivals[done.child] is not :never_came }
+        if passes(passage, done.how) {
+          is_reached_within(arrivals, done.child, arrivals[parent].depth() + 1)
+        }
       }
 
       if passage.allows(step.how) and arrivals[step.child] is :never_came {
@@ -203,9 +238,7 @@ proof fn misses_no_chain(
   to: Int,
 ) {
   require is_sound(product, passage, arrivals), is_complete(product, passage, arrivals)
-  claim if is_chain(product, passage, chain, to) {
-    0 <= to < arrivals.size and arrivals[to] is not :never_came
-  }
+  claim if is_chain(product, passage, chain, to) { is_reached_within(arrivals, to, chain.size) }
 
   if chain.size > 0 {
     misses_no_chain(

@@ -3,7 +3,7 @@ import ./alternatives { are_mentioned, are_unavoidable, avoid, suffice }
 import ./expression { Expression, License }
 import ./policy { Obligation, Policy }
 import ./product { Id, Inclusion }
-import ./routes { Routes, is_chain, is_cut_off }
+import ./routes { Routes, is_chain, is_cut_off, is_shortest }
 
 pub type Verdict =
   | works(List<Choice>)
@@ -170,12 +170,13 @@ spec fn Question.is_safe(self, choice: Choice) -> Bool {
 }
 
 // The table says that the license imposes the obligation and that the candidate conflicts with it,
-// and the chain is made of declared inclusions that the obligation passes through.
+// and the chain is a shortest one of declared inclusions that the obligation passes through.
 spec fn Question.is_real(self, id: Int, clash: Clash) -> Bool {
   @policy.terms(clash.license) is some(terms)
     and terms.imposes.has(clash.obligation)
     and @conflicts.has(clash.obligation.name)
     and is_chain(@routes.product, clash.obligation.passage, clash.chain, id)
+    and is_shortest(@routes.product, clash.obligation.passage, clash.chain, id)
 }
 
 // The clashes are real and are the component's own, and every alternative runs into one of them.
