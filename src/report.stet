@@ -1,23 +1,57 @@
 // Puts the verdicts into words.
-import ./duties
+import ./duties { Duties, are_duties_of }
 import ./expression { License }
 import ./policy { Policy }
 import ./product { Id, Inclusion, root }
 import ./routes { Routes }
 import ./unknowns
-import ./verdicts { Blocker, Choice, Verdict }
+import ./verdicts { Blocker, Choice, Verdict, is_verdict_on }
 
-data Finding { candidate: License, verdict: Verdict }
+// Only a candidate that works has duties.
+pub data Finding { candidate: License, verdict: Verdict, duties: Duties }
 
-pub type Report { routes: Routes, policy: Policy, findings: List<Finding> }
+pub type Report {
+  pub readonly routes: Routes,
+  pub readonly policy: Policy,
+  pub readonly findings: List<Finding>,
+}
+  claim every finding in @findings { is_right(@routes, @policy, finding) }
+  // Whoever meets the obligations that are listed never has to break their own license.
+  claim every finding in @findings { can_be_met(@policy, finding) }
+
+// The verdict is the one on this candidate, and the duties are those of the choices that it made.
+spec fn is_right(routes: Routes, policy: Policy, finding: Finding) -> Bool {
+  is_verdict_on(routes, policy, finding.candidate, finding.verdict)
+    and if finding.verdict is :works(choices) {
+      are_duties_of(routes, policy, choices, finding.duties)
+    } else {
+      finding.duties.is_empty()
+    }
+}
+
+spec fn can_be_met(policy: Policy, finding: Finding) -> Bool {
+  every obligation, _ in finding.duties {
+    policy.terms(finding.candidate) is some(terms)
+      and terms.conflicts is some(conflicts)
+      and not conflicts.has(obligation.name)
+  }
+}
 
 pub fn Report.new(take routes: Routes, take policy: Policy, candidates: [License]) -> Report {
-  findings = candidates.map(candidate => Finding {
-    candidate,
-    verdict: verdicts.judge(routes, policy, candidate),
-  })
+  claim identical(result.routes, old routes) and identical(result.policy, old policy)
+  claim result.findings.map(finding => finding.candidate) == candidates
 
+  findings = candidates.map(candidate => assess(routes, policy, candidate))
   Report { routes, policy, findings }
+}
+
+fn assess(routes: Routes, policy: Policy, candidate: Str) -> Finding {
+  claim result.candidate == candidate
+  claim is_right(routes, policy, result) and can_be_met(policy, result)
+
+  verdict = verdicts.judge(routes, policy, candidate)
+  owed = if verdict is :works(choices) { duties.gather(routes, policy, choices) } else { Duties() }
+  Finding { candidate, verdict, duties: owed }
 }
 
 pub fn Report.any_works(self) -> Bool { @findings.any(finding => finding.verdict is :works(_)) }
@@ -54,7 +88,8 @@ fn Report.describe_unknowns(self) -> Text {
 fn Report.section(self, finding: Finding) -> Text {
   candidate = finding.candidate
   match finding.verdict {
-    :works(choices) => "{candidate} works.\n{@describe_choices(choices)}{@describe_duties(choices)}"
+    :works(choices) =>
+      "{candidate} works.\n{@describe_choices(choices)}{@describe_duties(finding.duties)}"
     :blocked(blockers) =>
       "{candidate} is blocked by {blockers.size.with_noun("component", "components")}:\n"
         + blockers.map(blocker => @describe_blocker(blocker)).join("")
@@ -94,9 +129,9 @@ fn Report.describe_choices(self, choices: [Choice]) -> Text {
   titled("  Take these alternatives:\n", lines)
 }
 
-fn Report.describe_duties(self, choices: [Choice]) -> Text {
+fn Report.describe_duties(self, owed: Duties) -> Text {
   var lines = List<Text>()
-  for obligation, sources in duties.gather(@routes, @policy, choices) {
+  for obligation, sources in owed {
     lines.push("    {obligation.name}: {obligation.meaning}\n")
     lines.push("      from {sources.map(id => @name(id)).join(", ")}\n")
   }

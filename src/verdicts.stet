@@ -20,11 +20,7 @@ pub data Blocker { component: Id, clashes: List<Clash> }
 pub data Clash { license: License, obligation: Obligation, chain: List<Inclusion> }
 
 pub fn judge(routes: Routes, policy: Policy, candidate: Str) -> Verdict {
-  claim if policy.terms(candidate) is some(terms) and terms.conflicts is some(conflicts) {
-    Question { routes, policy, conflicts }.is_answered_by(result)
-  } else {
-    result is :unassessed
-  }
+  claim is_verdict_on(routes, policy, candidate, result)
 
   terms = policy.terms(candidate) else return :unassessed
   conflicts = terms.conflicts else return :unassessed
@@ -121,6 +117,19 @@ fn Question.explain(self, id: Id, obstacles: [License]) -> List<Clash> {
 }
 
 // ## What each verdict promises
+
+pub spec fn is_verdict_on(
+  routes: Routes,
+  policy: Policy,
+  candidate: Str,
+  verdict: Verdict,
+) -> Bool {
+  if policy.terms(candidate) is some(terms) and terms.conflicts is some(conflicts) {
+    Question { routes, policy, conflicts }.is_answered_by(verdict)
+  } else {
+    verdict is :unassessed
+  }
+}
 
 spec fn Question.is_answered_by(self, verdict: Verdict) -> Bool {
   match verdict {
