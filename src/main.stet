@@ -50,6 +50,16 @@ fn load<T: Owned>(file: cli.File, parse: fn(Str) -> T fails Mistake) -> T {
 }
 
 fn check(options: Options) -> Report {
+  // The report is about the list, the table and the candidates that were read.
+  claim if succeeds {
+    (any product.parse(_) returned parsed { identical(result.routes.product, parsed) })
+      and (any policy.parse(_) returned parsed { identical(result.policy, parsed) })
+      and result.findings.size == options.candidates.size
+      and every at, finding in result.findings {
+        parse_candidate(options.candidates[at]) returns candidate and finding.candidate == candidate
+      }
+  }
+
   candidates = options.candidates.map(text => parse_candidate(text))
   components = load(options.components, text => product.parse(text))
   lawyers_table = load(options.lawyers_table, text => policy.parse(text))
@@ -61,6 +71,20 @@ fn complain(exit: Exit, message: Str) -> u8 {
 }
 
 fn main() -> u8 {
+  // The exit codes are written out, so that a slip in the table of them can't change the claims.
+  claim after cli.read<Options> returned _ { check called }
+  claim after check returned _ { io.with_stdout called }
+  claim every check(_) returned checked {
+    if io.with_stdout returned _ {
+      io.printed() == checked.written().bytes
+        and result == if checked.has_one_that_works() { 0 } else { 1 }
+    } else {
+      result == 3
+    }
+  }
+
+  claim if check failed _ { result == 2 and io.with_stdout never called }
+
   options = cli.read<Options>("license-check") catch e { return cli.report(e) }
   checked = check(options) catch e { return complain(:bad_input, e.message) }
   io.with_stdout(add => add(checked.written())) catch e {

@@ -71,6 +71,13 @@ test "it exits with 1 if no candidate works" with scenarios {
   })
 }
 
+test "it exits with 0 wherever the candidate that works is listed" with scenarios {
+  candidates = each("gpl-3.0-only MIT Mystery", "MIT gpl-3.0-only Mystery", "MIT MIT gpl-3.0-only")
+  with_example(() => {
+    expect run_command("parts table {candidates}").exit_code == 0
+  })
+}
+
 test "an unknown license is reported even where the verdict doesn't depend on it" with scenarios {
   (offer, verdict) =
     each(("MIT OR Mystery", "MIT works"), ("GPL-3.0-only AND Mystery", "MIT is blocked"))

@@ -54,7 +54,15 @@ fn assess(routes: Routes, policy: Policy, candidate: Str) -> Finding {
   Finding { candidate, verdict, duties: owed }
 }
 
-pub fn Report.any_works(self) -> Bool { @findings.any(finding => finding.verdict is :works(_)) }
+pub spec fn Report.has_one_that_works(self) -> Bool {
+  any finding in @findings { finding.verdict is :works(_) }
+}
+
+pub fn Report.any_works(self) -> Bool {
+  claim result == @has_one_that_works()
+
+  @findings.any(finding => finding.verdict is :works(_))
+}
 
 // A summary, any unknown licenses, and then a section for each candidate.
 pub fn Report.written(self) -> Text {
