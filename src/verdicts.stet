@@ -40,7 +40,8 @@ fn Question.answer(self) -> Verdict {
   for id, component in @routes.product.components {
     // Each list only has components that belong there, and each component so far is in a list.
     invariant every blocker in blockers { @is_to_blame(blocker) }
-    invariant every choice in choices { @is_safe(choice) }
+    invariant every choice in choices { choice.component < id and @is_safe(choice) }
+    invariant has_no_repeats(choices)
     invariant every doubt in doubts { @is_in_doubt(doubt) }
     invariant every done in 0..id {
       @offer(done) is none
@@ -134,6 +135,7 @@ pub spec fn is_verdict_on(
 spec fn Question.is_answered_by(self, verdict: Verdict) -> Bool {
   match verdict {
     :works(choices) => (every choice in choices { @is_safe(choice) })
+      and has_no_repeats(choices)
       and every id in 0..@routes.product.components.size {
         @offer(id) is none or choices.any(choice => choice.component == id)
       }
@@ -146,6 +148,13 @@ spec fn Question.is_answered_by(self, verdict: Verdict) -> Bool {
       and (every doubt in doubts { @is_in_doubt(doubt) })
       and every id in 0..@routes.product.components.size { @has_way_out(id) }
     :unassessed => false
+  }
+}
+
+// No component has two choices, even if several others include it.
+spec fn has_no_repeats(choices: [Choice]) -> Bool {
+  every at, choice in choices {
+    every earlier in choices[..at] { earlier.component != choice.component }
   }
 }
 
