@@ -12,11 +12,7 @@ pub fn gather(routes: Routes, policy: Policy, choices: [Choice]) -> Duties {
   claim are_duties_of(routes, policy, choices, result)
 
   var duties = Duties()
-  for at, choice in choices {
-    invariant are_duties_of(routes, policy, choices[..at], duties)
-
-    add_choice(edit duties, routes, policy, choice)
-  }
+  for choice in choices { add_choice(edit duties, routes, policy, choice) }
 
   duties
 }
@@ -31,16 +27,7 @@ fn add_choice(edit duties: Duties, routes: Routes, policy: Policy, choice: Choic
     }
   }
 
-  for at, license in choice.taken {
-    invariant every obligation: Obligation {
-      every id: Id {
-        lists(duties, obligation, id)
-          == (lists(old duties, obligation, id)
-            or (id == choice.component
-              and is_owed(routes, policy, choice.taken[..at], obligation, id)))
-      }
-    }
-
+  for license in choice.taken {
     terms = policy.terms(license) else panic("only a known license is taken")
     add_imposed(edit duties, routes, terms.imposes, choice.component)
   }

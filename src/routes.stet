@@ -201,15 +201,16 @@ fn search(product: Product, passage: Passage) -> List<Arrival> {
   arrivals[root] = :started
   var queue: List<Id> = [root], next = 0
   while next < queue.size {
-    // Every component that's reached is in the queue, and those before `next` are explored.
+    // Every component that's reached is in the queue.
     invariant every id, arrival in arrivals { arrival is :never_came or queue.has(id) }
+
+    // Those before `next` are explored.
     invariant every i in 0..next { is_explored(product, passage, arrivals, queue[i]) }
     invariant every i, id in queue { is_reached_within(arrivals, id, i) }
     invariant is_level_order(arrivals, queue, next)
 
     parent = queue[next]
     for at, step in product.components[parent].includes {
-      invariant every i, id in queue { is_reached_within(arrivals, id, i) }
       invariant is_level_order(arrivals, queue, next)
       invariant every i in 0..next { is_explored(product, passage, arrivals, queue[i]) }
       invariant every done in product.components[parent].includes[..at] {

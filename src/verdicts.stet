@@ -38,11 +38,12 @@ fn Question.answer(self) -> Verdict {
 
   var choices = List<Choice>(), blockers = List<Blocker>(), doubts = List<Id>()
   for id, component in @routes.product.components {
-    // Each list only has components that belong there, and each component so far is in a list.
+    // Each list only has components that belong there.
+    invariant every doubt in doubts { @is_in_doubt(doubt) }
     invariant every blocker in blockers { @is_to_blame(blocker) }
     invariant every choice in choices { choice.component < id and @is_safe(choice) }
-    invariant has_no_repeats(choices)
-    invariant every doubt in doubts { @is_in_doubt(doubt) }
+
+    // Each component so far is in a list.
     invariant every done in 0..id {
       @offer(done) is none
         or choices.any(choice => choice.component == done)
