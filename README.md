@@ -37,7 +37,7 @@ A candidate **works**, is **blocked**, or is **undecided** because the answer de
 that the table doesn't say. Licenses that aren't in the table are always reported as unknown.
 
 It exits with 0 if at least one candidate works, 1 if none does, 2 for a mistake in the input, and 3
-if the report couldn't be written.
+if the report couldn't be written. A closed pipe, as with `| head`, ends it with 141.
 
 ## The two files
 
@@ -46,7 +46,8 @@ adds to it. A comment is a line of its own that starts with `#`. There's a full 
 
 **The component list** starts with the product. Any entry may say what's `copied` into it, `linked`
 by it, or `build-only`. Each component has a `license`, which may use `WITH`, `AND`, `OR` (binding
-in that order) and parentheses.
+in that order) and parentheses. Before an `OR`, a name with punctuation could be taken for a comment,
+so it needs parentheses: `(Apache License, Version 2.0) OR MIT`.
 
 ```text
 product lantern
@@ -95,19 +96,40 @@ The sample tables only show the format, and aren't legal advice.
 
 ## What's proved, and what's tested
 
-These are proved of every verdict that's returned, given the list and the table as they were read:
+These are proved of every report, given the list, the table and the candidates as they were read:
 
-- If a candidate works, every component has an alternative whose licenses are all known, and from
-  which no chain carries up a conflicting obligation.
+- The report has one verdict for each candidate, in order, and it's the verdict on that candidate.
+- If a candidate works, every component has one choice of licenses from its own expression. They're
+  enough for it, they're all known, and no chain carries up a conflicting obligation from them.
+- The obligations to meet are exactly those that a chosen license imposes and some chain carries up,
+  each with exactly the components that it comes from. None conflicts with the candidate.
 - A component blocks a candidate exactly when every one of its alternatives has a clash, and no
   blocking component is left out.
-- Each clash is an obligation that the table gives that license and lists as a conflict of the
-  candidate. Its chain leads from the product to the component by declared inclusions that it passes.
+- Each clash is an obligation that the table gives one of the component's own licenses, and lists as
+  a conflict of the candidate. Its chain leads from the product to the component by declared
+  inclusions that the obligation passes, and no such chain is shorter.
 - A candidate is undecided only if the table has no `conflicts` for it, or if nothing blocks it but
   some component can't avoid a clash without an unknown license.
-- Every component's license that isn't in the table is on the list of unknown ones.
+- The list of unknown licenses has every license of a component that isn't in the table, and no other.
+- A license is found in the table exactly when an entry has its name, in any ASCII case. An
+  obligation passes through exactly the kinds of inclusion in its `passes` list.
+- Once the report is written, the exit code is 0 if a candidate works, and 1 if none does. It's 3 if
+  writing fails. If a file or a candidate is refused, it's 2 and there's no report.
 
-These are only tested: reading the files, looking up a license by name or a kind in `passes`, the
-list of obligations to meet, that a chain is the shortest, the printed text and the exit codes. The
-report is compared with a slow model on random products, and the built program is run on 100,000
-components.
+The proofs start after the text is read, and stop before the results are put into words. They cover
+runs that finish, and don't rule out a panic or running out of memory.
+
+These are only tested:
+
+- Reading the command line, the files and the expressions, including which input is refused.
+- The report's wording and layout, including that it shows each result above under the right name.
+- That the choice is the first alternative that works, with no extra license, and that a blamed
+  license is shown with all of its clashes.
+
+The printed report is compared with a slow model on random products, with names in any case,
+expressions that rely on precedence, and candidates that the table doesn't assess. The built program
+is run on 100,000 components.
+
+These are checked at run time, and would stop the program with a panic: that a component's number is
+in range, that a chain is only asked for where there is one, and that a chosen or blamed license is
+in the table.
