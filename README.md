@@ -111,10 +111,12 @@ These are proved of every report, given the list, the table and the candidates a
 - A candidate is undecided only if the table has no `conflicts` for it, or if nothing blocks it but
   some component can't avoid a clash without an unknown license.
 - The list of unknown licenses has every license of a component that isn't in the table, and no other.
-- A license is found in the table exactly when an entry has its name, in any ASCII case. An
-  obligation passes through exactly the kinds of inclusion in its `passes` list.
+- A license is found in the table exactly when an entry has its name, in any ASCII case.
+- The words of a `passes` list give exactly the kinds of inclusion that they name, and the search for
+  chains follows just those kinds.
 - Once the report is written, the exit code is 0 if a candidate works, and 1 if none does. It's 3 if
-  writing fails. If a file or a candidate is refused, it's 2 and there's no report.
+  writing fails, except on a closed pipe. If a file or a candidate is refused, it's 2 and there's no
+  report.
 
 The proofs start after the text is read, and stop before the results are put into words. They cover
 runs that finish, and don't rule out a panic or running out of memory.
