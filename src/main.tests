@@ -144,3 +144,28 @@ test "a comment can't hide a clash" with scenarios {
     expect run_command("parts table MIT") == refused("parts:3: the line has a control character")
   })
 }
+
+test "'or later' isn't an alternative, so it can't hide a clash" with scenarios {
+  with_example(() => {
+    write_file(
+      "parts",
+      "product app\n linked: lib\ncomponent lib\n license: Apache-2.0 or later AND GPL-3.0-only",
+    )
+    expect run_command("parts table MIT") == CommandResult {
+      exit_code: 1,
+      stdout: """
+        Candidate licenses for app:
+          MIT  blocked
+
+        Unknown licenses, which the table doesn't have:
+          Apache-2.0 or later, in lib
+
+        MIT is blocked by 1 component:
+          lib, under Apache-2.0 or later AND GPL-3.0-only
+            GPL-3.0-only imposes gpl3-copyleft: release the whole work under GPL version 3
+              app -linked-> lib
+
+        """,
+    }
+  })
+}
