@@ -17,6 +17,25 @@ test "any other words are a name" {
   expect parse("GPL-2.0+") == :license("GPL-2.0+")
 }
 
+test "a range of versions is one license, however it's worded and wherever it stands" {
+  joiner = each("or", "OR", "and", "or any", "or a", "and all")
+  range = each("later", "Newer", "higher version", "above", "GREATER", "subsequent ones", "up")
+  name = "GPL 2 {joiner} {range}"
+  expect parse(name) == :license(name)
+  expect parse("{name} WITH x") == :license("{name} WITH x")
+  expect parse("A WITH {name}") == :license("A WITH {name}")
+  expect parse("{name} AND A") == :all_of([:license(name), :license("A")])
+  expect parse("{name}, and A") == :all_of([:license("{name},"), :license("A")])
+  expect parse("A AND {name} OR B")
+    == :one_of([:all_of([:license("A"), :license(name)]), :license("B")])
+  expect parse("(GPL 2) {joiner} {range} AND A") fails :missing_operator
+}
+
+test "a name that only resembles a range of versions is still an alternative" {
+  name = each("UPL-1.0", "Higher-Ed-1.0", "GPL-2.0-or-later", "any", "A", "Any OSI license")
+  expect parse("B or {name}") == :one_of([:license("B"), :license(name)])
+}
+
 test "a malformed expression is refused" {
   expect parse(each("", "A OR", "AND A", "()", "WITH x")) fails :missing_license
   expect parse("A WITH") fails :missing_exception
@@ -69,6 +88,8 @@ table Piece | text: Str {
   close     | "C)"
   then_and  | "AND"
   marked    | "(D, v2) OR"
+  range     | "or later"
+  lone_word | "(later)"
 }
 
 test "what is written reads back the same" (pieces: List<Piece>) {

@@ -7,8 +7,8 @@ const kinds = ["copied", "linked", "build-only"]
 const obligation_names = ["o1", "o2", "o3"]
 
 // The model keeps these names in capitals, and the files spell them in any case.
-const known_licenses = ["A", "B", "CC D-1.0", "A WITH X"]
-const unknown_licenses = ["U", "A+", "B WITH X"]
+const known_licenses = ["A", "B", "CC D-1.0", "A WITH X", "B OR LATER"]
+const unknown_licenses = ["U", "A+", "B WITH X", "A OR ANY NEWER VERSION", "B AND UP WITH X"]
 
 // An expression's text, and each set of licenses that satisfies it.
 data Offer { text: Text, alternatives: List<List<Text>>, is_bare_choice: Bool = false }
@@ -325,10 +325,11 @@ fn expect_agreement(world: World) -> List<Outcome> {
   world.expect_unknowns(printed)
 
   paragraphs = printed.split_text("\n\n").list()
+  width = candidates.map(name => name.size).max() else panic("every world has candidates")
   var seen = List<Outcome>()
   for at, section in paragraphs.last_items(candidates.size) {
     outcome = world.expect_section(candidates[at], section)
-    expect paragraphs[0].lines()[at + 1] == "  {candidates[at].pad_end(8)}  {outcome.word}"
+    expect paragraphs[0].lines()[at + 1] == "  {candidates[at].pad_end(width)}  {outcome.word}"
     seen.push(outcome)
   }
 
