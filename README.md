@@ -90,7 +90,7 @@ license GPL-2.0-only WITH Classpath-exception-2.0
 - `conflicts` lists the obligations that a product under this license can't meet. Only candidates need it.
 - Write `nothing` for an empty list.
 - A license with an exception has its own entry, and is unknown without one. So does an "or later"
-  license such as `GPL-2.0+`.
+  license, such as `GPL-2.0+` or `GPL-2.0 or later`.
 
 The sample tables only show the format, and aren't legal advice.
 

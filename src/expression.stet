@@ -77,7 +77,11 @@ pub fn Expression.written(self) -> Text {
 }
 
 fn Expression.written_as_operand(self) -> Text {
-  if self is :license(license) and license.words().all(word => is_plain(word)) { return license }
+  if self is :license(license) {
+    words = license.words().list()
+    if words.all(word => is_plain(word)) and not names_more_versions(words) { return license }
+  }
+
   "({@written()})"
 }
 
@@ -86,9 +90,12 @@ type Token = word(Text) | and_operator | or_operator | with_operator | open | cl
 fn tokenize(text: Str) -> Deque<Token> {
   var tokens = Deque<Token>()
   spaced = text.replace("(", " ( ").replace(")", " ) ")
-  for word in spaced.words() {
+  words = spaced.words().list()
+  for at, word in words {
     if starts_comment(word) { fail SyntaxError.comment }
     tokens.push_back(match word.upper_ascii() {
+      // As an operator, the "or" in "A or later AND B" would offer A without B.
+      "AND" | "OR" if ends_operand(tokens) and names_more_versions(words[at + 1..]) => :word(word)
       "AND" => :and_operator
       "OR" => :or_operator
       "WITH" => :with_operator
@@ -99,6 +106,18 @@ fn tokenize(text: Str) -> Deque<Token> {
   }
 
   tokens
+}
+
+fn ends_operand(tokens: Deque<Token>) -> Bool { tokens.last() is some(:word(_) | :close) }
+
+const articles: List<Text> = ["a", "any", "all"]
+const range_words: List<Text> = ["later", "newer", "higher", "greater", "above", "up", "subsequent"]
+
+// Whether these words begin like the end of "GPL 2 or later" or "GPL 2 or any newer version".
+fn names_more_versions(words: [Str]) -> Bool {
+  has_article = words.first() is some(first) and articles.has(first.lower_ascii())
+  word = words.get(if has_article { 1 } else { 0 }) else return false
+  range_words.has(unicode.trim_where(word, c => unicode.is_punctuation_or_symbol(c)).lower_ascii())
 }
 
 // A license may be named by its URL, so the slashes in "https://" don't count.

@@ -32,7 +32,7 @@ test "a range of versions is one license, however it's worded and wherever it st
 }
 
 test "a name that only resembles a range of versions is still an alternative" {
-  name = each("UPL-1.0", "Higher-Ed-1.0", "GPL-2.0-or-later", "any", "A", "Any OSI license")
+  name = each("UPL-1.0", "Up-1.0", "Higher-Ed", "GPL-2.0-or-later", "any", "A", "Any OSI license")
   expect parse("B or {name}") == :one_of([:license("B"), :license(name)])
 }
 
