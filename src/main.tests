@@ -169,3 +169,12 @@ test "'or later' isn't an alternative, so it can't hide a clash" with scenarios 
     }
   })
 }
+
+test "a license that's set off by punctuation can't be lost in an alternative" with scenarios {
+  offer = each("MIT or Apache-2.0, and GPL-3.0-only", "MIT OR Apache-2.0; GPL-3.0-only")
+  with_example(() => {
+    write_file("parts", "product app\n linked: lib\ncomponent lib\n license: {offer}")
+    expect run_command("parts table MIT")
+      == refused("parts:4: {expression.SyntaxError.doubtful_or.message}")
+  })
+}
