@@ -1,3 +1,5 @@
+import ./alternatives { avoid }
+
 test "WITH binds tightest, then AND, then OR" {
   expect parse("A OR B WITH x AND C")
     == :one_of([:license("A"), :all_of([:license("B WITH x"), :license("C")])])
@@ -55,6 +57,20 @@ test "an OR in a comment is never an alternative, however the comment is marked"
   mark = each(" ; ", ";", " -- ", "--", " - ", " — ", " /* ", " % ", ", ", ". ", ": ", " <!-- ")
   comment = each("not B or C", "was B OR C", " or C", "B AND (C) OR D", "B AND (C OR D)")
   expect parse(license + mark + comment) fails :doubtful_or
+}
+
+// Whatever a mark between two expressions means, it isn't safe to take an alternative that skips
+// it.
+test "no alternative gets around punctuation that's outside parentheses" {
+  sides = ["A", "A OR B", "A AND B", "A or B AND C", "A AND (B OR C)", "(A OR B) AND C WITH x"]
+  mark = each(",", ";", ":", ".", "&", "&&", "|", "/", "*", "-", " +", "!", "—", "；", "•")
+  gap = each("", " ") + mark + each(" ", " and ", " with ")
+  for left in sides {
+    for right in sides {
+      offer = parse(left + gap + right) catch _ { continue }
+      expect avoid(offer, license => license.contains(mark.trim())) is :impossible(_)
+    }
+  }
 }
 
 // With no space before it, "or" isn't an operator, so nothing is offered but an unknown license.
