@@ -36,9 +36,9 @@
 - An `or` or an `and` is part of a name if it comes before `later`, `newer`, `higher`, `greater`,
   `above`, `up` or `subsequent`, with or without `a`, `any` or `all`. So `GPL-2.0 or any later
   version` is one license.
-- Other punctuation may begin a comment too, so an `OR` after it is refused, as in `A ; not B or C`.
-  A name that has some needs parentheses there: `(Apache License, Version 2.0) OR MIT`. One of
-  `-._/:+'` between letters or digits doesn't count, and nor does a final `+`.
+- Other punctuation is refused on either side of an `OR`, as in `A ; not B or C` and `A or B, and C`,
+  unless parentheses set it apart. One of `-._/:+'` between letters or digits doesn't count, and nor
+  does a final `+`.
 - A clash shows one shortest chain, so removing that chain may uncover another.
 - Where several alternatives work, the first that's written is taken.
 - An unknown license in an alternative that isn't needed is reported, but the candidate still works.

@@ -46,8 +46,9 @@ adds to it. A comment is a line of its own that starts with `#`. There's a full 
 
 **The component list** starts with the product. Any entry may say what's `copied` into it, `linked`
 by it, or `build-only`. Each component has a `license`, which may use `WITH`, `AND`, `OR` (binding
-in that order) and parentheses. Before an `OR`, a name with punctuation could be taken for a comment,
-so it needs parentheses: `(Apache License, Version 2.0) OR MIT`.
+in that order) and parentheses. Punctuation could begin a comment or end a choice, so on either
+side of an `OR`, a license that has some needs parentheses, which go around its exception too:
+`(Apache License, Version 2.0 WITH LLVM-exception) OR MIT`.
 
 ```text
 product lantern

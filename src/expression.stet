@@ -16,7 +16,7 @@ pub table SyntaxError | message: Str {
   unopened            | "a parenthesis is closed but wasn't opened"
   too_deep            | "the parentheses are nested too deeply"
   comment             | "a comment needs a line of its own"
-  doubtful_or         | "an OR may be in a comment. If not, put the name before it in parentheses"
+  doubtful_or         | "punctuation makes an OR unclear. Use parentheses, as in (A, v2 WITH x) OR B"
   not_single          | "expected a single license, with no AND or OR"
 }
 
@@ -123,25 +123,31 @@ fn names_more_versions(words: [Str]) -> Bool {
 // A license may be named by its URL, so the slashes in "https://" don't count.
 fn starts_comment(word: Str) -> Bool { word.has('#') or word.replace("://", "").contains("//") }
 
-// People mark comments in too many ways to list, and "A ; not B or C" mustn't be read as offering
-// C. So any word that isn't plain may begin a comment, unless it's in a group that has been closed.
+// Punctuation has too many meanings to list. It may begin a comment, so "A ; not B or C" mustn't
+// offer C, or end a choice, so "A or B, and C" mustn't offer A alone. A word that isn't plain is
+// only safe beside an OR if parentheses set it apart.
 fn has_doubtful_or(tokens: Deque<Token>) -> Bool {
-  var depth = 0, comment_depth: Int? = none
+  var group = Group {}, outer_groups = List<Group>()
   for token in tokens {
     match token {
-      :word(word) => if comment_depth is none and not is_plain(word) { comment_depth = depth }
-      :open => depth += 1
-      :close => {
-        if comment_depth == depth { comment_depth = none }
-        depth -= 1
+      :word(word) => if not is_plain(word) { group.has_punctuation = true }
+      :or_operator => group.has_or = true
+      :open => {
+        outer_groups.push(group)
+        group.has_or = false  // A comment would carry on into the new group.
       }
-      :or_operator => if comment_depth is not none { return true }
+      :close => group = outer_groups.pop() else return false  // The parser refuses this.
       :and_operator | :with_operator => {}
     }
+
+    if group.has_or and group.has_punctuation { return true }
   }
 
   false
 }
+
+// What has been seen so far in an expression, or in one pair of its parentheses.
+data Group { has_or: Bool = false, has_punctuation: Bool = false }
 
 const joiners = ascii_set("-._/:+'")
 

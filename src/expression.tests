@@ -76,13 +76,16 @@ test "no alternative gets around punctuation that's outside parentheses" {
 // With no space before it, "or" isn't an operator, so nothing is offered but an unknown license.
 expect parse("A;or C") == :license("A;or C")
 
-test "a name with punctuation only needs parentheses before an OR" {
+test "a name with punctuation only needs parentheses beside an OR" {
   name = each("Apache License, Version 2.0", "EPL - v 1.0", "MIT*", "https://example.com/terms")
   expect parse(name) == :license(name)
-  expect parse("A OR {name}") == :one_of([:license("A"), :license(name)])
+  expect parse("A OR ({name})") == :one_of([:license("A"), :license(name)])
   expect parse("{name} AND A") == :all_of([:license(name), :license("A")])
   expect parse("({name}) OR A") == :one_of([:license(name), :license("A")])
-  expect parse("{name} OR A") fails :doubtful_or
+  expect parse("({name} WITH x) OR A") == :one_of([:license("{name} WITH x"), :license("A")])
+  expect parse("(A OR B) AND {name}")
+    == :all_of([:one_of([:license("A"), :license("B")]), :license(name)])
+  expect parse(each("{name} OR A", "A OR {name}", "A OR (B) AND {name}")) fails :doubtful_or
 }
 
 test "a name of plain words needs no parentheses" {
