@@ -178,3 +178,19 @@ test "a license that's set off by punctuation can't be lost in an alternative" w
       == refused("parts:4: {expression.SyntaxError.doubtful_or.message}")
   })
 }
+
+test "a space that's pasted from a document is a space" with scenarios {
+  (indent, offer, candidate) = each(
+    ("\u{a0}", "MIT", "Public Domain"),
+    (" ", "MIT\u{202f}OR Odd", "Public Domain"),
+    (" ", "MIT", "Public\u{a0}Domain"),
+  )
+  with_example(() => {
+    write_file("parts", "product app\n{indent}linked: lib\ncomponent lib\n license: {offer}")
+    write_file("table", concat([
+      lawyers_table,
+      "license Public\u{a0}Domain\n imposes: nothing\n conflicts: nothing",
+    ]))
+    expect run_command("parts table '{candidate}'").stdout.contains("\nPublic Domain works.\n")
+  })
+}
