@@ -1,4 +1,5 @@
 // These tests run the real main on a simulated machine.
+import unicode
 import server/scenarios { CommandResult, run_command, write_file }
 
 const components: [u8] = embed "../example/components.txt"
@@ -192,5 +193,23 @@ test "a space that's pasted from a document is a space" with scenarios {
       "license Public\u{a0}Domain\n imposes: nothing\n conflicts: nothing",
     ]))
     expect run_command("parts table '{candidate}'").stdout.contains("\nPublic Domain works.\n")
+  })
+}
+
+test "the report is the same whichever kind of space the input has" with scenarios {
+  kinds = List
+    .filled_by(0x3001, code => code)
+    .filter_map(code => Char.of(u32(code)))
+    .filter(c => unicode.category(c) is :space_separator)
+  space = "{each(kinds)}"
+  command = "parts table MIT GPL-3.0-only"
+  excepted = "'GPL-2.0-only WITH Classpath-exception-2.0'"
+  with_example(() => {
+    expected = run_command("{command} {excepted}")
+    expect expected.exit_code == 0
+
+    write_file("parts", components.replace(" ", space))
+    write_file("table", lawyers_table.replace(" ", space))
+    expect run_command("{command} {excepted.replace(" ", space)}") == expected
   })
 }
