@@ -30,6 +30,7 @@
 - The name of the product or a component can't have a comma, or `->`, which would read as a step of
   a chain.
 - Licenses and operators match in any ASCII case. Components and obligations have to match exactly.
+- A no-break space, or any other kind, counts as an ordinary one. So does a tab in a file.
 - Any words between operators are a license's name, so `Public Domain` and `MIT/X11` are unknown
   licenses unless the table has them. A `#` in an expression is refused, and so is a `//` that isn't
   part of a URL.

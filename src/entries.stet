@@ -11,14 +11,15 @@ pub data Mistake { line: Int, message: Text }
 pub data Entry { line: Int, kind: Text, name: Text, fields: List<Field> = [] }
 pub data Field { line: Int, name: Text, value: Text }
 
-// Text that's pasted from a document often has these, and they look like any other space.
-const no_break_space = "\u{a0}"
+// Text that's pasted from a document often has no-break or thin spaces, which look like any other.
+fn is_gap(c: Char) -> Bool { c == '\t' or unicode.category(c) is :space_separator }
 
 pub fn parse(text: Str) -> List<Entry> {
   var entries = List<Entry>()
   for index, whole_line in text.trim_prefix("\u{feff}").lines() {
     line = index + 1
-    content = unicode.trim(whole_line).replace("\t", " ").replace(no_break_space, " ")
+    spaced = unicode.split_where(whole_line, c => is_gap(c)).join(" ")
+    content = unicode.trim(spaced)
 
     // Names are printed in the report, where a control character could hide or forge a line. And
     // an editor may end a comment at one, such as a lone CR, and show the rest as another line.
@@ -27,7 +28,7 @@ pub fn parse(text: Str) -> List<Entry> {
     }
 
     if content.is_empty() or content.starts_with("#") { continue }
-    if whole_line[0] is ' ' | '\t' {
+    if spaced.starts_with(" ") {
       if entries.is_empty() {
         fail Mistake { line, message: "a field needs a heading above it" }
       }

@@ -90,7 +90,7 @@ type Token = word(Text) | and_operator | or_operator | with_operator | open | cl
 fn tokenize(text: Str) -> Deque<Token> {
   var tokens = Deque<Token>()
   spaced = text.replace("(", " ( ").replace(")", " ) ")
-  words = spaced.words().list()
+  words = unicode.words(spaced)
   for at, word in words {
     if starts_comment(word) { fail SyntaxError.comment }
     tokens.push_back(match word.upper_ascii() {
