@@ -8,9 +8,13 @@
   that isn't in the table, so it leaves the candidate undecided, as it would anywhere else.
 - **Does the table's silence mean that there's no conflict?** Only for a license that has a
   `conflicts` line. Without one, the lawyer hasn't assessed it as a candidate, and it's undecided.
-- **Should a name of several words be refused before an `OR`?** A remark with no punctuation, as in
-  `GPL-3.0-only not BSD or MIT`, has the same form as `Public Domain or MIT`. Both are read as
-  offering MIT, and the words before the `or` are reported as an unknown license.
+- **Should a candidate work if an alternative that isn't needed has an unknown license?** It does
+  today, so that `Public Domain or MIT` can be taken under MIT. But prose with no punctuation has the
+  same form, and can hide a clash: `GPL-3.0-only not BSD or MIT` and
+  `MIT or Apache-2.0 plus GPL-3.0-only` both offer MIT, and `Apache-2.0 or 1.1 AND GPL-3.0-only`
+  offers Apache-2.0 alone. The only warning is an unknown license in the report, and the exit code
+  is 0. Calling such a candidate undecided would catch all three, but then the lawyer would have to
+  assess every alternative, needed or not.
 
 ## Rules that must always hold
 1. We're never told that a candidate works unless every component can be taken under licenses that

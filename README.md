@@ -34,7 +34,9 @@ GPL-3.0-only works.
 ```
 
 A candidate **works**, is **blocked**, or is **undecided** because the answer depends on something
-that the table doesn't say. Licenses that aren't in the table are always reported as unknown.
+that the table doesn't say. Licenses that aren't in the table are always reported as unknown. Read
+that list even if a candidate works: a remark in an expression, as in `MIT or ISC plus GPL-3.0-only`,
+is taken for part of a license's name, and can hide a clash.
 
 It exits with 0 if at least one candidate works, 1 if none does, 2 for a mistake in the input, and 3
 if the report couldn't be written. A closed pipe, as with `| head`, ends it with 141.
