@@ -1,20 +1,7 @@
 # Notes
 
 ## Open questions about the spec
-- **Can two components conflict with each other?** The spec only speaks of clashes with the license
-  that the owners want, so a conflict is between an obligation and a candidate. A component's
-  obligations aren't compared with a sibling's license, or with that of a component in between.
-- **Does an unknown license matter in a build-only component?** Saying no would be a legal judgment
-  that isn't in the table, so it leaves the candidate undecided, as it would anywhere else.
-- **Does the table's silence mean that there's no conflict?** Only for a license that has a
-  `conflicts` line. Without one, the lawyer hasn't assessed it as a candidate, and it's undecided.
-- **Should a candidate work if an alternative that isn't needed has an unknown license?** It does
-  today, so that `Public Domain or MIT` can be taken under MIT. But prose with no punctuation has the
-  same form, and can hide a clash: `GPL-3.0-only not BSD or MIT` and
-  `MIT or Apache-2.0 plus GPL-3.0-only` both offer MIT, and `Apache-2.0 or 1.1 AND GPL-3.0-only`
-  offers Apache-2.0 alone. The only warning is an unknown license in the report, and the exit code
-  is 0. Calling such a candidate undecided would catch all three, but then the lawyer would have to
-  assess every alternative, needed or not.
+None.
 
 ## Rules that must always hold
 1. We're never told that a candidate works unless every component can be taken under licenses that
@@ -26,8 +13,14 @@
    declared.
 6. Every legal judgment is our lawyer's: what a license imposes, what an exception changes, which
    inclusions an obligation passes through, and what it conflicts with.
+7. If we make every change in a plan, nothing blocks that candidate, and it gets exactly the verdict,
+   alternatives and obligations that we were promised.
+8. No change in a plan is needless: undo any one of them, and the candidate is blocked again.
 
 ## Other rules that a user would notice
+- Components don't conflict with each other, only with a candidate.
+- An unknown license matters in a build-only component, as it does anywhere else.
+- A candidate with no `conflicts` line is undecided.
 - A component that no chain leads to is refused, since a forgotten inclusion could hide a clash.
 - Components may be shared, included in several ways, or part of a cycle. A shared one is taken
   under one alternative, which has to suit every chain to it.
@@ -44,8 +37,21 @@
 - Other punctuation is refused on either side of an `OR`, as in `A ; not B or C` and `A or B, and C`,
   unless parentheses set it apart. One of `-._/:+'` between letters or digits doesn't count, and nor
   does a final `+`.
-- A clash shows one shortest chain, so removing that chain may uncover another.
+- A clash shows one shortest chain, so removing that chain may uncover another. A plan covers them all.
 - Where several alternatives work, the first that's written is taken.
 - An unknown license in an alternative that isn't needed is reported, but the candidate still works.
+  We guess no further at remarks in an expression.
 - An unknown field, a repeated entry or a name that isn't declared is refused with its file and line.
   So are control characters, even in a comment, and parentheses that are nested 1,000 deep.
+- With `--unblock`, each blocked candidate gets its own plan, made from the list as declared. The rest
+  of the report and the exit code still describe the product as declared.
+- A plan starts with none of the product's own inclusions, and puts them back one at a time: copied,
+  then linked, then build-only, each in the order written. Each is kept if nothing then blocks, or else
+  changed from copied to linked if nothing then blocks, or else dropped.
+- An inclusion that's declared twice counts once, where it's first written, and a change to it covers
+  both. Copying and linking the same component are two inclusions, so undoing a change from copied to
+  linked leaves a link that was declared too.
+- `because of` names every component that would block if that change alone were undone, with all of
+  the plan's other changes made.
+- A component that a plan leaves with no chain of any kind is no longer in the product, so its
+  alternatives and unknown licenses don't count in what the plan promises.
