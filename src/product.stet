@@ -26,6 +26,13 @@ pub type Product { pub readonly components: List<Component> }
       every inclusion in parent.includes { inclusion.child < components.size }
     }
 
+// Replaces the product's own inclusions. That may leave components that no chain leads to.
+pub fn Product.set_own(edit self, take own: List<Inclusion>) {
+  require every inclusion in own { inclusion.child < @components.size }
+
+  @components[root].includes = own
+}
+
 pub fn parse(text: Str) -> Product {
   listed = entries.parse(text)
   ids = assign_ids(listed)

@@ -74,6 +74,18 @@ pub type Routes { pub readonly product: Product, searches: Map<Passage, List<Arr
 pub fn Routes.new(take product: Product) -> Routes {
   claim result.product == old product
 
+  Routes { searches: search_all(product), product }
+}
+
+// Replaces the product's own inclusions, without copying its components.
+pub fn Routes.set_own(edit self, take own: List<Inclusion>) {
+  require every inclusion in own { inclusion.child < @product.components.size }
+
+  @product.set_own(own)
+  @searches = search_all(@product)
+}
+
+fn search_all(product: Product) -> Map<Passage, List<Arrival>> {
   var searches = Map<Passage, List<Arrival>>()
   for at, passage in all_passages {
     invariant every done in all_passages[..at] { searches.has(done) }
@@ -81,7 +93,7 @@ pub fn Routes.new(take product: Product) -> Routes {
     searches[passage] = search(product, passage)
   }
 
-  Routes { product, searches }
+  searches
 }
 
 // Whether any chain leads from the root to the component. If so, `chain` gives one.
