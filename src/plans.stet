@@ -1,0 +1,79 @@
+// Plans the changes to the product's own inclusions that unblock a candidate.
+import ./policy { Policy }
+import ./product { Id, Inclusion, root }
+import ./routes { Routes }
+import ./verdicts
+
+pub type Action = keep | link | drop
+
+// What to do with one of the product's own inclusions.
+pub data Step { inclusion: Inclusion, action: Action }
+
+// A step that isn't a `keep`, with the components that would block if it alone were undone.
+pub data Change { step: Step, because_of: List<Id> }
+
+pub data Plan { changes: List<Change> }
+
+// Makes the plan for a candidate with these conflicts.
+pub fn make(routes: Routes, policy: Policy, conflicts: Set<Text>) -> Plan {
+  var trial = routes
+  steps = decide(edit trial, policy, conflicts)
+  Plan { changes: explain(edit trial, policy, conflicts, steps) }
+}
+
+// Starts with none of the product's own inclusions, and puts them back one at a time.
+fn decide(edit trial: Routes, policy: Policy, conflicts: Set<Text>) -> List<Step> {
+  // The list has the copied ones, then the linked, then the build-only, each in the order written.
+  declared = Set.of(trial.product.components[root].includes).keys()
+  var steps = declared.map(inclusion => Step { inclusion, action: :drop })
+  for at, inclusion in declared {
+    steps[at].action = :keep
+    if blocking_after(edit trial, policy, conflicts, steps).is_empty() { continue }
+
+    if inclusion.how is :copied {
+      steps[at].action = :link
+      if blocking_after(edit trial, policy, conflicts, steps).is_empty() { continue }
+    }
+
+    steps[at].action = :drop
+  }
+
+  steps
+}
+
+// A later step can add to what a change prevents, so this waits until they're all decided.
+fn explain(
+  edit trial: Routes,
+  policy: Policy,
+  conflicts: Set<Text>,
+  steps: [Step],
+) -> List<Change> {
+  var changes = List<Change>()
+  for at, step in steps {
+    if step.action is :keep { continue }
+    var undone = copy steps
+    undone[at].action = :keep
+    changes.push(Change { step, because_of: blocking_after(edit trial, policy, conflicts, undone) })
+  }
+
+  changes
+}
+
+fn blocking_after(
+  edit trial: Routes,
+  policy: Policy,
+  conflicts: Set<Text>,
+  steps: [Step],
+) -> List<Id> {
+  trial.set_own(steps.filter_map(step => step.outcome()))
+  verdicts.find_blocking(trial, policy, conflicts)
+}
+
+// The inclusion that the product is left with, if any.
+fn Step.outcome(self) -> Inclusion? {
+  match @action {
+    :keep => @inclusion
+    :link => Inclusion { how: :linked, child: @inclusion.child }
+    :drop => none
+  }
+}

@@ -1,0 +1,81 @@
+const lawyers_table = """
+  obligation strong
+    means: share the whole work
+    passes: copied, linked
+  obligation weak
+    means: share what was copied
+    passes: copied
+  obligation relink
+    means: let users swap the library
+    passes: linked
+  obligation fee
+    means: pay for the tool
+    passes: build-only
+  license Open
+    imposes: nothing
+  license Strong
+    imposes: strong
+  license Weak
+    imposes: weak
+  license Relink
+    imposes: relink
+  license Paid
+    imposes: fee
+  """
+
+// Plans for a candidate that conflicts with every obligation. A semicolon starts a new field.
+fn changes(own: Str, components: [Str]) -> List<Text> {
+  text = "product app; {own}" + components.map(each => "\ncomponent {each}").join("")
+  routes = Routes(product.parse(text.replace(";", "\n")))
+  names = routes.product.components.map(component => component.name)
+  plan = make(routes, policy.parse(lawyers_table), Set.of(["strong", "weak", "relink", "fee"]))
+  plan.changes.map(change => {
+    inclusion = change.step.inclusion
+    reasons = change.because_of.map(id => names[id]).join(" ")
+    "{change.step.action.name} {inclusion.how.word} {names[inclusion.child]}: {reasons}"
+  })
+}
+
+test "an inclusion is kept, or else linked, or else dropped" {
+  expect changes("copied: a", [each("a; license: Open", "a; license: Strong OR Odd")]).is_empty()
+  expect changes("copied: a", ["a; license: Weak"]) == ["link copied a: a"]
+  expect changes("copied: a", ["a; license: Strong"]) == ["drop copied a: a"]
+  expect changes("linked: a", ["a; license: Relink"]) == ["drop linked a: a"]
+  expect changes("build-only: a", ["a; license: Paid"]) == ["drop build-only a: a"]
+}
+
+test "the copied come back first, then the linked, then the build-only, each as written" {
+  components = ["a; license: Strong", "b; license: Strong", "c; license: Paid"]
+  expect changes("build-only: c; linked: b, a, b; copied: b; copied: a", components) == [
+    "drop copied b: b",
+    "drop copied a: a",
+    "drop linked b: b",
+    "drop linked a: a",
+    "drop build-only c: c",
+  ]
+}
+
+test "two inclusions that each leave an alternative can block together" {
+  expect changes("linked: a; copied: a", ["a; license: Weak OR Relink"]) == ["drop linked a: a"]
+}
+
+test "linking isn't offered if it makes a new clash" {
+  expect changes("copied: a", ["a; license: Weak; linked: b", "b; license: Relink"])
+    == ["drop copied a: a"]
+}
+
+test "a change's reasons take in the inclusions that came back after it" {
+  components = ["a; license: Strong; copied: b", "b; license: Weak OR Relink"]
+  expect changes("copied: a; linked: b", components) == ["drop copied a: a b"]
+}
+
+test "undoing a change to linked takes that link away, but not one that was declared" {
+  components = ["a; license: Weak; copied: b; linked: b", "b; license: Weak OR Relink"]
+  expect changes("copied: a", components) == ["link copied a: a"]
+  expect changes("copied: a; linked: a", components) == ["link copied a: a b"]
+}
+
+test "a cycle through the product doesn't bring back what was dropped" {
+  components = ["a; license: Open; linked: app", "b; license: Strong"]
+  expect changes("copied: app; linked: a, b", components) == ["drop linked b: b"]
+}
