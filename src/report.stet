@@ -1,14 +1,12 @@
 // Puts the verdicts into words.
-import ./duties { Duties, are_duties_of }
+import ./duties { Duties }
 import ./expression { License }
+import ./findings { Finding, assess, can_be_met, is_right }
 import ./policy { Policy }
 import ./product { Id, Inclusion, root }
 import ./routes { Routes }
 import ./unknowns
-import ./verdicts { Blocker, Choice, Verdict, is_verdict_on }
-
-// Only a candidate that works has duties.
-pub data Finding { candidate: License, verdict: Verdict, duties: Duties }
+import ./verdicts { Blocker, Choice }
 
 pub type Report {
   pub readonly routes: Routes,
@@ -19,39 +17,12 @@ pub type Report {
   // Whoever meets the obligations that are listed never has to break their own license.
   claim every finding in @findings { can_be_met(@policy, finding) }
 
-// The verdict is the one on this candidate, and the duties are those of the choices that it made.
-spec fn is_right(routes: Routes, policy: Policy, finding: Finding) -> Bool {
-  is_verdict_on(routes, policy, finding.candidate, finding.verdict)
-    and if finding.verdict is :works(choices) {
-      are_duties_of(routes, policy, choices, finding.duties)
-    } else {
-      finding.duties.is_empty()
-    }
-}
-
-spec fn can_be_met(policy: Policy, finding: Finding) -> Bool {
-  every obligation, _ in finding.duties {
-    policy.terms(finding.candidate) is some(terms)
-      and terms.conflicts is some(conflicts)
-      and not conflicts.has(obligation.name)
-  }
-}
-
 pub fn Report.new(take routes: Routes, take policy: Policy, candidates: [License]) -> Report {
   claim identical(result.routes, old routes) and identical(result.policy, old policy)
   claim result.findings.map(finding => finding.candidate) == candidates
 
   findings = candidates.map(candidate => assess(routes, policy, candidate))
   Report { routes, policy, findings }
-}
-
-fn assess(routes: Routes, policy: Policy, candidate: Str) -> Finding {
-  claim result.candidate == candidate
-  claim is_right(routes, policy, result) and can_be_met(policy, result)
-
-  verdict = verdicts.judge(routes, policy, candidate)
-  owed = if verdict is :works(choices) { duties.gather(routes, policy, choices) } else { Duties() }
-  Finding { candidate, verdict, duties: owed }
 }
 
 pub spec fn Report.has_one_that_works(self) -> Bool {
