@@ -1,7 +1,8 @@
 // Plans the changes to the product's own inclusions that unblock a candidate.
+import ./findings { Finding }
 import ./policy { Policy }
 import ./product { Id, Inclusion, root }
-import ./routes { Routes }
+import ./routes { Passage, Routes }
 import ./verdicts
 
 pub type Action = keep | link | drop
@@ -12,13 +13,33 @@ pub data Step { inclusion: Inclusion, action: Action }
 // A step that isn't a `keep`, with the components that would block if it alone were undone.
 pub data Change { step: Step, because_of: List<Id> }
 
-pub data Plan { changes: List<Change> }
+pub data Plan {
+  changes: List<Change>,
+  gone: List<Id>,    // The components that no chain leads to once the changes are made.
+  promise: Finding,  // What the candidate gets then, without those components.
+}
 
-// Makes the plan for a candidate with these conflicts.
-pub fn make(routes: Routes, policy: Policy, conflicts: Set<Text>) -> Plan {
+const any_kind = Passage { copied: true, linked: true, build_only: true }
+
+// Returns none unless the candidate is blocked.
+pub fn make(routes: Routes, policy: Policy, finding: Finding) -> Plan? {
+  if finding.verdict is not :blocked(_) { return none }
+  conflicts = policy.terms(finding.candidate)?.conflicts else panic("it takes conflicts to block")
+
   var trial = routes
   steps = decide(edit trial, policy, conflicts)
-  Plan { changes: explain(edit trial, policy, conflicts, steps) }
+  changes = explain(edit trial, policy, conflicts, steps)
+
+  trial.set_own(own_after(steps))
+  var revised = trial.product, gone = List<Id>()
+  for id in 0..revised.components.size {
+    if not trial.reaches(any_kind, id) {
+      revised.retire(id)
+      gone.push(id)
+    }
+  }
+
+  Plan { changes, gone, promise: findings.assess(Routes(revised), policy, finding.candidate) }
 }
 
 // Starts with none of the product's own inclusions, and puts them back one at a time.
@@ -65,9 +86,11 @@ fn blocking_after(
   conflicts: Set<Text>,
   steps: [Step],
 ) -> List<Id> {
-  trial.set_own(steps.filter_map(step => step.outcome()))
+  trial.set_own(own_after(steps))
   verdicts.find_blocking(trial, policy, conflicts)
 }
+
+fn own_after(steps: [Step]) -> List<Inclusion> { steps.filter_map(step => step.outcome()) }
 
 // The inclusion that the product is left with, if any.
 fn Step.outcome(self) -> Inclusion? {

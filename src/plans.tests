@@ -13,6 +13,7 @@ const lawyers_table = """
     passes: build-only
   license Open
     imposes: nothing
+    conflicts: strong, weak, relink, fee
   license Strong
     imposes: strong
   license Weak
@@ -23,12 +24,21 @@ const lawyers_table = """
     imposes: fee
   """
 
-// Plans for a candidate that conflicts with every obligation. A semicolon starts a new field.
-fn changes(own: Str, components: [Str]) -> List<Text> {
+// A semicolon starts a new field.
+fn routes_of(own: Str, components: [Str]) -> Routes {
   text = "product app; {own}" + components.map(each => "\ncomponent {each}").join("")
-  routes = Routes(product.parse(text.replace(";", "\n")))
+  Routes(product.parse(text.replace(";", "\n")))
+}
+
+fn plan_for(routes: Routes, candidate: Str = "Open") -> Plan? {
+  parsed = policy.parse(lawyers_table)
+  make(routes, parsed, findings.assess(routes, parsed, candidate))
+}
+
+fn changes(own: Str, components: [Str]) -> List<Text> {
+  routes = routes_of(own, components)
   names = routes.product.components.map(component => component.name)
-  plan = make(routes, policy.parse(lawyers_table), Set.of(["strong", "weak", "relink", "fee"]))
+  plan = plan_for(routes) else panic("the candidate is blocked")
   plan.changes.map(change => {
     inclusion = change.step.inclusion
     reasons = change.because_of.map(id => names[id]).join(" ")
@@ -37,7 +47,8 @@ fn changes(own: Str, components: [Str]) -> List<Text> {
 }
 
 test "an inclusion is kept, or else linked, or else dropped" {
-  expect changes("copied: a", [each("a; license: Open", "a; license: Strong OR Odd")]).is_empty()
+  kept = each("a; license: Open", "a; license: Strong OR Odd")
+  expect changes("copied: a, b", [kept, "b; license: Strong"]) == ["drop copied b: b"]
   expect changes("copied: a", ["a; license: Weak"]) == ["link copied a: a"]
   expect changes("copied: a", ["a; license: Strong"]) == ["drop copied a: a"]
   expect changes("linked: a", ["a; license: Relink"]) == ["drop linked a: a"]
@@ -78,4 +89,18 @@ test "undoing a change to linked takes that link away, but not one that was decl
 test "a cycle through the product doesn't bring back what was dropped" {
   components = ["a; license: Open; linked: app", "b; license: Strong"]
   expect changes("copied: app; linked: a, b", components) == ["drop linked b: b"]
+}
+
+test "only a blocked candidate gets a plan" {
+  expect plan_for(routes_of("copied: a", [each("a; license: Open", "a; license: Odd")])) is none
+  expect plan_for(routes_of("copied: a", ["a; license: Strong"]), each("Weak", "Odd")) is none
+}
+
+test "what's gone has no say in the promise, but what any chain leads to does" {
+  components = ["a; license: Strong; linked: b, c", "b; license: Odd; linked: a", "c; license: Odd"]
+  plan = plan_for(routes_of("linked: a", components)) else panic("it's blocked")
+  expect plan.gone == [1, 2, 3] and plan.promise.verdict == :works([])
+
+  partial = plan_for(routes_of("linked: a; build-only: c", components)) else panic("it's blocked")
+  expect partial.gone == [1, 2] and partial.promise.verdict == :undecided([3])
 }

@@ -13,7 +13,7 @@ pub table How | word: Str {
 // A position in a Product's components.
 pub type Id = Size
 
-// The product's own code is the first component, and the only one that has no license yet.
+// The product's own code is the first component, and the only one that's listed with no license.
 pub const root: Id = 0
 
 pub data Inclusion { how: How, child: Id }
@@ -31,6 +31,14 @@ pub fn Product.set_own(edit self, take own: List<Inclusion>) {
   require every inclusion in own { inclusion.child < @components.size }
 
   @components[root].includes = own
+}
+
+// Takes a component that no chain leads to out of every verdict. It keeps its name and its place,
+// so that an Id means the same before and after.
+pub fn Product.retire(edit self, id: Id) {
+  require id < @components.size
+
+  @components[id].license = none
 }
 
 pub fn parse(text: Str) -> Product {
