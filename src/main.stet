@@ -1,4 +1,4 @@
-// license-check COMPONENTS TABLE CANDIDATE...
+// license-check [--unblock] COMPONENTS TABLE CANDIDATE...
 import cli
 import io
 import system
@@ -17,11 +17,14 @@ table Exit    | code: u8 {
 }
 
 // Says which candidate licenses a product can be released under, and what blocks the others.
+// With --unblock, it plans which of the product's own inclusions to link or drop. A plan has no
+// needless change, but it needn't be the shortest possible.
 // Exits with 0 if at least one works, 1 if none does, and 2 for a mistake in the input.
 data Options {
   components: cli.File,     // the product's components, their licenses and how each is included
   lawyers_table: cli.File,  // the lawyer's table of obligations and conflicts
   candidates: Candidates,   // a license that you'd like to release the product under
+  unblock: Bool,            // add a plan for each blocked candidate, and what it would get then
 }
 
 type Candidates = List<Text> where it.size > 0
@@ -63,7 +66,7 @@ fn check(options: Options) -> Report {
   candidates = options.candidates.map(text => parse_candidate(text))
   components = load(options.components, text => product.parse(text))
   lawyers_table = load(options.lawyers_table, text => policy.parse(text))
-  Report(Routes(components), lawyers_table, candidates)
+  Report(Routes(components), lawyers_table, candidates, wants_plans: options.unblock)
 }
 
 fn complain(exit: Exit, message: Str) -> u8 {

@@ -213,3 +213,120 @@ test "the report is the same whichever kind of space the input has" with scenari
     expect run_command("{command} {excepted.replace(" ", space)}") == expected
   })
 }
+
+// ## Plans
+
+test "a plan follows a blocked candidate's section" with scenarios {
+  with_example(() => {
+    expect run_command("--unblock parts table MIT GPL-3.0-only") == CommandResult {
+      stdout: """
+        Candidate licenses for lantern:
+          MIT           blocked
+          GPL-3.0-only  works
+
+        MIT is blocked by 1 component:
+          glyphs, under GPL-2.0-only OR GPL-3.0-only
+            GPL-2.0-only imposes gpl2-copyleft: release the whole work under GPL version 2
+              lantern -linked-> renderer -copied-> glyphs
+            GPL-3.0-only imposes gpl3-copyleft: release the whole work under GPL version 3
+              lantern -linked-> renderer -copied-> glyphs
+
+        To unblock MIT, make 1 change:
+          drop lantern -linked-> renderer
+            because of glyphs
+          No longer in the product: renderer, glyphs
+
+        With these changes, MIT would work.
+          Take these alternatives:
+            storage under Apache-2.0 AND MIT
+          Meet these obligations:
+            keep-notice: ship the copyright and license notices
+              from storage, runtime, tiny-json
+            patent-terms: accept the patent termination clause
+              from storage
+
+        GPL-3.0-only works.
+          Take these alternatives:
+            renderer under MIT
+            glyphs under GPL-3.0-only
+            storage under Apache-2.0 AND MIT
+          Meet these obligations:
+            keep-notice: ship the copyright and license notices
+              from renderer, glyphs, storage, runtime, tiny-json
+            gpl3-copyleft: release the whole work under GPL version 3
+              from glyphs
+            patent-terms: accept the patent termination clause
+              from storage
+
+        """,
+    }
+  })
+}
+
+test "the option adds a plan, and changes nothing else" with scenarios {
+  with_example(() => {
+    write_file(
+      "parts",
+      """
+        product lantern
+          linked: renderer
+          copied: storage
+        component renderer
+          license: MIT
+          copied: glyphs
+          linked: shaper
+        component glyphs
+          license: GPL-2.0-only OR GPL-3.0-only
+        component shaper
+          license: GPL-3.0-only
+        component storage
+          license: MIT
+          copied: runtime
+        component runtime
+          license: GPL-2.0-only WITH Classpath-exception-2.0
+        """,
+    )
+    declared = """
+      Candidate licenses for lantern:
+        MIT  blocked
+
+      MIT is blocked by 3 components:
+        glyphs, under GPL-2.0-only OR GPL-3.0-only
+          GPL-2.0-only imposes gpl2-copyleft: release the whole work under GPL version 2
+            lantern -linked-> renderer -copied-> glyphs
+          GPL-3.0-only imposes gpl3-copyleft: release the whole work under GPL version 3
+            lantern -linked-> renderer -copied-> glyphs
+        shaper, under GPL-3.0-only
+          GPL-3.0-only imposes gpl3-copyleft: release the whole work under GPL version 3
+            lantern -linked-> renderer -linked-> shaper
+        runtime, under GPL-2.0-only WITH Classpath-exception-2.0
+          GPL-2.0-only WITH Classpath-exception-2.0 imposes gpl2-copyleft-if-copied: release the work that it's copied into under GPL version 2
+            lantern -copied-> storage -copied-> runtime
+
+      """
+    plan = """
+      To unblock MIT, make 2 changes:
+        change lantern -copied-> storage to linked
+          because of runtime
+        drop lantern -linked-> renderer
+          because of glyphs, shaper
+        No longer in the product: renderer, glyphs, shaper
+
+      With these changes, MIT would work.
+        Meet these obligations:
+          keep-notice: ship the copyright and license notices
+            from storage, runtime
+
+      """
+    expect run_command("parts table MIT") == CommandResult { exit_code: 1, stdout: declared }
+    expect run_command("--unblock parts table MIT")
+      == CommandResult { exit_code: 1, stdout: "{declared}\n{plan}" }
+  })
+}
+
+test "the help describes plans" with scenarios {
+  with_example(() => {
+    help = run_command("--help").stdout
+    expect help.contains("--unblock") and help.contains("needn't be the shortest possible")
+  })
+}

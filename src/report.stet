@@ -2,6 +2,7 @@
 import ./duties { Duties }
 import ./expression { License }
 import ./findings { Finding, assess, can_be_met, is_right }
+import ./plans { Change, Plan }
 import ./policy { Policy }
 import ./product { Id, Inclusion, root }
 import ./routes { Routes }
@@ -12,17 +13,25 @@ pub type Report {
   pub readonly routes: Routes,
   pub readonly policy: Policy,
   pub readonly findings: List<Finding>,
+  pub readonly plans: List<Plan?>,  // There's a place for each finding.
 }
   claim every finding in @findings { is_right(@routes, @policy, finding) }
   // Whoever meets the obligations that are listed never has to break their own license.
   claim every finding in @findings { can_be_met(@policy, finding) }
 
-pub fn Report.new(take routes: Routes, take policy: Policy, candidates: [License]) -> Report {
+pub fn Report.new(
+  take routes: Routes,
+  take policy: Policy,
+  candidates: [License],
+  wants_plans: Bool = false,
+) -> Report {
   claim identical(result.routes, old routes) and identical(result.policy, old policy)
   claim result.findings.map(finding => finding.candidate) == candidates
 
   findings = candidates.map(candidate => assess(routes, policy, candidate))
-  Report { routes, policy, findings }
+  made =
+    findings.map(finding => if wants_plans { plans.make(routes, policy, finding) } else { none })
+  Report { routes, policy, findings, plans: made }
 }
 
 pub spec fn Report.has_one_that_works(self) -> Bool {
@@ -35,10 +44,15 @@ pub fn Report.any_works(self) -> Bool {
   @findings.any(finding => finding.verdict is :works(_))
 }
 
-// A summary, any unknown licenses, and then a section for each candidate.
+// A summary, any unknown licenses, and then a section for each candidate, with its plan if it has
+// one.
 pub fn Report.written(self) -> Text {
   var out = @summary() + @describe_unknowns()
-  for finding in @findings { out.add("\n{@section(finding)}") }
+  for at, finding in @findings {
+    out.add("\n{@section(finding)}")
+    if @plans[at] is some(plan) { out.add("\n{@describe_plan(plan)}") }
+  }
+
   out
 }
 
@@ -67,17 +81,45 @@ fn Report.describe_unknowns(self) -> Text {
 fn Report.section(self, finding: Finding) -> Text {
   candidate = finding.candidate
   match finding.verdict {
-    :works(choices) =>
-      "{candidate} works.\n{@describe_choices(choices)}{@describe_duties(finding.duties)}"
+    :works(choices) => "{candidate} works.\n{@describe_terms(choices, finding.duties)}"
     :blocked(blockers) =>
       "{candidate} is blocked by {blockers.size.with_noun("component", "components")}:\n"
         + blockers.map(blocker => @describe_blocker(blocker)).join("")
-    :undecided(doubts) => "{candidate} is undecided, because it depends on an unknown license in:\n"
-      + doubts.map(id => "  {@name_and_offer(id)}\n").join("")
+    :undecided(doubts) => "{candidate} is undecided, {@describe_doubts(doubts)}"
     :unassessed if @policy.terms(candidate) is none =>
       "{candidate} is undecided, because it's an unknown license.\n"
     :unassessed => "{candidate} is undecided, because the table has no 'conflicts' line for it.\n"
   }
+}
+
+fn Report.describe_plan(self, plan: Plan) -> Text {
+  count = plan.changes.size.with_noun("change", "changes")
+  var out = "To unblock {plan.promise.candidate}, make {count}:\n"
+  for change in plan.changes { out.add(@describe_change(change)) }
+  if not plan.gone.is_empty() { out.add("  No longer in the product: {@names(plan.gone)}\n") }
+
+  outcome = match plan.promise.verdict {
+    :works(choices) => "work.\n{@describe_terms(choices, plan.promise.duties)}"
+    :undecided(doubts) => "be undecided, {@describe_doubts(doubts)}"
+    :blocked(_) | :unassessed => panic("a plan unblocks a candidate that the table assesses")
+  }
+
+  out + "\nWith these changes, {plan.promise.candidate} would {outcome}"
+}
+
+fn Report.describe_change(self, change: Change) -> Text {
+  chain = @describe_chain([change.step.inclusion])
+  order = if change.step.action is :link { "change {chain} to linked" } else { "drop {chain}" }
+  "  {order}\n    because of {@names(change.because_of)}\n"
+}
+
+fn Report.describe_terms(self, choices: [Choice], owed: Duties) -> Text {
+  @describe_choices(choices) + @describe_duties(owed)
+}
+
+fn Report.describe_doubts(self, doubts: [Id]) -> Text {
+  "because it depends on an unknown license in:\n"
+    + doubts.map(id => "  {@name_and_offer(id)}\n").join("")
 }
 
 fn Report.describe_blocker(self, blocker: Blocker) -> Text {
@@ -124,6 +166,8 @@ fn titled(title: Str, lines: [Text]) -> Text {
 }
 
 fn Report.name(self, id: Id) -> Str { @routes.product.components[id].name }
+
+fn Report.names(self, ids: [Id]) -> Text { ids.map(id => @name(id)).join(", ") }
 
 fn Report.offer(self, id: Id) -> read expression.Expression {
   @routes.product.components[id].license else panic("a verdict only names licensed components")
