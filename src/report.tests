@@ -195,6 +195,10 @@ fn World.ways_out(self, candidate: Str, component: Str) -> List<List<Text>> {
   @offers[component].alternatives.filter(way => @clashing(candidate, component, way).is_empty())
 }
 
+fn World.blockers(self, candidate: Str) -> List<Text> {
+  @offers.keys().filter(name => @ways_out(candidate, name).is_empty())
+}
+
 fn World.first_safe_way(self, candidate: Str, component: Str) -> List<Text>? {
   @ways_out(candidate, component).first_where(way => way.all(license => @is_known(license)))
 }
@@ -279,7 +283,7 @@ fn World.expect_section(self, candidate: Str, section: Str) -> Outcome {
     return :no_conflicts_line
   }
 
-  blockers = @offers.keys().filter(name => @ways_out(candidate, name).is_empty())
+  blockers = @blockers(candidate)
   if not blockers.is_empty() {
     expect section.starts_with("{candidate} is blocked by {blockers.size} component")
     expect components_named(section) == blockers
@@ -313,14 +317,19 @@ fn World.expect_unknowns(self, printed: Str) {
     == expected.keys().sorted().join("\n")
 }
 
+fn World.report(self, wants_plans: Bool = false) -> Report {
+  Report(
+    Routes(product.parse(@component_list())),
+    policy.parse(@lawyers_table()),
+    @candidates.map(name => expression.parse_license(name)),
+    wants_plans,
+  )
+}
+
 // Returns the outcomes that it checked.
 fn expect_agreement(world: World) -> List<Outcome> {
   candidates = world.candidates.map(name => as_reported(name))
-  report = Report(
-    Routes(product.parse(world.component_list())),
-    policy.parse(world.lawyers_table()),
-    world.candidates.map(name => expression.parse_license(name)),
-  )
+  report = world.report()
   printed = report.written()
   world.expect_unknowns(printed)
 
@@ -343,4 +352,138 @@ test "the random worlds reach each outcome often" {
   var seen = List<Outcome>()
   for seed in 0..300 { seen.append(expect_agreement(random_world(u64(seed)))) }
   for outcome in Outcome.all { expect seen.count(each => each == outcome) > 100 }
+}
+
+// ## Plans
+// The model edits the list by hand, as the owners would, and asks about the result from scratch.
+
+// One of the product's own inclusions, and what's left of it.
+data Edit { edge: Edge, replacement: Edge? }
+
+// A plan turns on the product's own inclusions, so there are more, with repeats and cycles.
+fn random_world_to_unblock(seed: u64) -> World {
+  var world = random_world(seed), rng = random.new(~seed)
+  names = ["app"] + world.offers.keys()
+  for _ in 0..rng.below(6) {
+    other = names[rng.below(names.size)]
+    (parent, child) = if rng.below(5) == 0 { (other, names[0]) } else { (names[0], other) }
+    world.edges.push(Edge { parent, kind: pick(edit rng, kinds), child })
+  }
+
+  rng.shuffle(edit world.edges)
+  world
+}
+
+// Returns the world with these as the product's own inclusions, less what nothing then leads to.
+fn World.with_own(self, own: [Edge]) -> World {
+  edges = own + @edges.filter(edge => edge.parent != "app")
+  var reached = Set<Text>.of(["app"]), world = self
+  for _ in 0..@offers.size {
+    for edge in edges {
+      if reached.has(edge.parent) { reached.add(edge.child) }
+    }
+  }
+
+  world.edges = edges.filter(edge => reached.has(edge.parent))
+  world.offers.retain((name, _) => reached.has(name))
+  world
+}
+
+fn World.edited(self, edits: [Edit]) -> World {
+  untouched = @edges.filter(edge => edge.parent == "app" and edits.all(each => each.edge != edge))
+  @with_own(untouched + edits.filter_map(each => each.replacement))
+}
+
+fn World.edits_to_unblock(self, candidate: Str) -> List<Edit> {
+  var seen = List<Edge>(), back = List<Edge>(), edits = List<Edit>()
+  for kind in kinds {
+    for edge in @edges {
+      if edge.parent != "app" or edge.kind != kind or seen.has(edge) { continue }
+      seen.push(edge)
+      linked = Edge { ..edge, kind: "linked" }
+      if @with_own(back + [edge]).blockers(candidate).is_empty() {
+        back.push(edge)
+      } else if kind == "copied" and @with_own(back + [linked]).blockers(candidate).is_empty() {
+        back.push(linked)
+        edits.push(Edit { edge, replacement: linked })
+      } else {
+        edits.push(Edit { edge, replacement: none })
+      }
+    }
+  }
+
+  edits
+}
+
+// The section that the real code prints for the candidate, without the option.
+fn World.section(self, candidate: Str) -> Text {
+  printed = World { ..self, candidates: [candidate] }.report().written()
+  printed.split_text("\n\n").last() else panic("a report has a section")
+}
+
+// Returns the plan's text. It also checks the two rules that must hold of every plan.
+fn World.plan(self, candidate: Str) -> Text {
+  edits = @edits_to_unblock(candidate)
+  noun = if edits.size == 1 { "change" } else { "changes" }
+  var out = "To unblock {candidate}, make {edits.size} {noun}:\n"
+  for each in edits {
+    chain = "app -{each.edge.kind}-> {each.edge.child}"
+    out.add(
+      if each.replacement is none { "  drop {chain}\n" } else { "  change {chain} to linked\n" }
+    )
+
+    undone = @edited(edits.filter(other => other != each))
+    expect undone.expect_section(candidate, undone.section(candidate)) == :blocked
+    out.add("    because of {undone.blockers(candidate).join(", ")}\n")
+  }
+
+  revised = @edited(edits)
+  gone = @offers.keys().filter(name => not revised.offers.has(name))
+  if not gone.is_empty() { out.add("  No longer in the product: {gone.join(", ")}\n") }
+
+  section = revised.section(candidate)
+  outcome = revised.expect_section(candidate, section)
+  expect outcome is :works | :needs_unknown
+  first_line = if outcome is :works {
+    "would work."
+  } else {
+    "would be undecided, because it depends on an unknown license in:"
+  }
+
+  rest = section.cut('\n').1 else panic("a section ends with a newline")
+  "{out}\nWith these changes, {candidate} {first_line}\n{rest}"
+}
+
+// Returns the report with its plans.
+fn expect_plans(world: World) -> Text {
+  outcomes = expect_agreement(world)
+  plain = world.report().written()
+  paragraphs = plain.split_text("\n\n").list()
+  var expected = paragraphs[..paragraphs.size - outcomes.size].join("\n\n") + "\n"
+  for at, section in paragraphs.last_items(outcomes.size) {
+    expected.add("\n{section.trim_end()}\n")
+    if outcomes[at] is :blocked {
+      expected.add("\n{world.plan(as_reported(world.candidates[at]))}")
+    }
+  }
+
+  report = world.report(wants_plans: true)
+  expect report.written() == expected
+  expect report.any_works() == outcomes.has(:works)
+  expected
+}
+
+test "the plans agree with the model" (seed: u64) {
+  _ = expect_plans(random_world_to_unblock(seed))
+}
+
+test "the random worlds reach each part of a plan often" {
+  var printed = ""
+  for seed in 0..300 {
+    printed.add(expect_plans(random_world_to_unblock(u64(seed))))
+  }
+
+  parts = ["1 change:", "3 changes:", "to linked", "No longer", "would work", "would be undecided"]
+  for part in parts { expect printed.count(part) > 20 }
+  for kind in kinds { expect printed.count("drop app -{kind}->") > 20 }
 }
