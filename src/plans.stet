@@ -1,9 +1,9 @@
 // Plans the changes to the product's own inclusions that unblock a candidate.
 import ./findings { Finding }
 import ./policy { Policy }
-import ./product { Id, Inclusion, root }
+import ./product { Id, Inclusion, Product, root }
 import ./routes { Passage, Routes }
-import ./verdicts
+import ./trials { Trial }
 
 pub type Action = keep | link | drop
 
@@ -22,18 +22,19 @@ pub data Plan {
 const any_kind = Passage { copied: true, linked: true, build_only: true }
 
 // Returns none unless the candidate is blocked.
-pub fn make(routes: Routes, policy: Policy, finding: Finding) -> Plan? {
+pub fn make(declared: Product, policy: Policy, finding: Finding) -> Plan? {
   if finding.verdict is not :blocked(_) { return none }
-  conflicts = policy.terms(finding.candidate)?.conflicts else panic("it takes conflicts to block")
+  terms = policy.terms(finding.candidate) else panic("an unknown candidate isn't blocked")
+  conflicts = terms.conflicts else panic("a candidate with no 'conflicts' line isn't blocked")
 
-  var trial = routes
-  steps = decide(edit trial, policy, conflicts)
-  changes = explain(edit trial, policy, conflicts, steps)
+  var trial = Trial(declared, policy, conflicts)
+  steps = decide(edit trial)
+  changes = explain(edit trial, steps)
 
-  trial.set_own(own_after(steps))
-  var revised = trial.product, gone = List<Id>()
-  for id in 0..revised.components.size {
-    if not trial.reaches(any_kind, id) {
+  var revised = declared, gone = List<Id>()
+  revised.set_own(own_after(steps))
+  for id, is_reached in routes.reached(revised, any_kind) {
+    if not is_reached {
       revised.retire(id)
       gone.push(id)
     }
@@ -43,17 +44,17 @@ pub fn make(routes: Routes, policy: Policy, finding: Finding) -> Plan? {
 }
 
 // Starts with none of the product's own inclusions, and puts them back one at a time.
-fn decide(edit trial: Routes, policy: Policy, conflicts: Set<Text>) -> List<Step> {
+fn decide(edit trial: Trial) -> List<Step> {
   // The list has the copied ones, then the linked, then the build-only, each in the order written.
   declared = Set.of(trial.product.components[root].includes).keys()
   var steps = declared.map(inclusion => Step { inclusion, action: :drop })
   for at, inclusion in declared {
     steps[at].action = :keep
-    if blocking_after(edit trial, policy, conflicts, steps).is_empty() { continue }
+    if trial.blocking_with(own_after(steps)).is_empty() { continue }
 
     if inclusion.how is :copied {
       steps[at].action = :link
-      if blocking_after(edit trial, policy, conflicts, steps).is_empty() { continue }
+      if trial.blocking_with(own_after(steps)).is_empty() { continue }
     }
 
     steps[at].action = :drop
@@ -63,31 +64,16 @@ fn decide(edit trial: Routes, policy: Policy, conflicts: Set<Text>) -> List<Step
 }
 
 // A later step can add to what a change prevents, so this waits until they're all decided.
-fn explain(
-  edit trial: Routes,
-  policy: Policy,
-  conflicts: Set<Text>,
-  steps: [Step],
-) -> List<Change> {
+fn explain(edit trial: Trial, steps: [Step]) -> List<Change> {
   var changes = List<Change>()
   for at, step in steps {
     if step.action is :keep { continue }
     var undone = copy steps
     undone[at].action = :keep
-    changes.push(Change { step, because_of: blocking_after(edit trial, policy, conflicts, undone) })
+    changes.push(Change { step, because_of: trial.blocking_with(own_after(undone)) })
   }
 
   changes
-}
-
-fn blocking_after(
-  edit trial: Routes,
-  policy: Policy,
-  conflicts: Set<Text>,
-  steps: [Step],
-) -> List<Id> {
-  trial.set_own(own_after(steps))
-  verdicts.find_blocking(trial, policy, conflicts)
 }
 
 fn own_after(steps: [Step]) -> List<Inclusion> { steps.filter_map(step => step.outcome()) }

@@ -29,8 +29,12 @@ pub fn Report.new(
   claim result.findings.map(finding => finding.candidate) == candidates
 
   findings = candidates.map(candidate => assess(routes, policy, candidate))
-  made =
-    findings.map(finding => if wants_plans { plans.make(routes, policy, finding) } else { none })
+  made = findings.map(finding => if wants_plans {
+    plans.make(routes.product, policy, finding)
+  } else {
+    none
+  })
+
   Report { routes, policy, findings, plans: made }
 }
 

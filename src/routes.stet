@@ -74,18 +74,6 @@ pub type Routes { pub readonly product: Product, searches: Map<Passage, List<Arr
 pub fn Routes.new(take product: Product) -> Routes {
   claim result.product == old product
 
-  Routes { searches: search_all(product), product }
-}
-
-// Replaces the product's own inclusions, without copying its components.
-pub fn Routes.set_own(edit self, take own: List<Inclusion>) {
-  require every inclusion in own { inclusion.child < @product.components.size }
-
-  @product.set_own(own)
-  @searches = search_all(@product)
-}
-
-fn search_all(product: Product) -> Map<Passage, List<Arrival>> {
   var searches = Map<Passage, List<Arrival>>()
   for at, passage in all_passages {
     invariant every done in all_passages[..at] { searches.has(done) }
@@ -93,7 +81,7 @@ fn search_all(product: Product) -> Map<Passage, List<Arrival>> {
     searches[passage] = search(product, passage)
   }
 
-  searches
+  Routes { product, searches }
 }
 
 // Whether any chain leads from the root to the component. If so, `chain` gives one.
@@ -152,6 +140,11 @@ pub fn Routes.chain(self, passage: Passage, to: Id) -> List<Inclusion> {
 
 fn Routes.arrivals(self, passage: Passage) -> [Arrival] {
   @searches.get(passage) else panic("every passage is searched")
+}
+
+// Says of each component whether any chain leads to it, for a caller that needs just one Passage.
+pub fn reached(product: Product, passage: Passage) -> List<Bool> {
+  search(product, passage).map(arrival => arrival is not :never_came)
 }
 
 // Each arrival is by a declared inclusion that can be passed, from a component that was reached.

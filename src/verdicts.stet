@@ -27,21 +27,6 @@ pub fn judge(routes: Routes, policy: Policy, candidate: Str) -> Verdict {
   Question { routes, policy, conflicts }.answer()
 }
 
-// Returns the components that block a candidate with these conflicts. It builds no chains, which
-// can take far longer than finding the components.
-pub fn find_blocking(routes: Routes, policy: Policy, conflicts: Set<Text>) -> List<Id> {
-  question = Question { routes, policy, conflicts }
-  var blocking = List<Id>()
-  for id, component in routes.product.components {
-    offer = component.license else continue
-    if avoid(offer, license => question.has_clash(id, license)) is :impossible(_) {
-      blocking.push(id)
-    }
-  }
-
-  blocking
-}
-
 // Can the product be released under a license that conflicts with these obligations?
 type Question { routes: read Routes, policy: read Policy, conflicts: read Set<Text> }
 

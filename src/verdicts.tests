@@ -65,31 +65,3 @@ test "an unknown license neither blocks a candidate nor clears it" {
 test "a candidate needs a conflicts line in the table" {
   expect verdict("copied", "copied", "Open", candidate: each("Weak", "Mystery")) is :unassessed
 }
-
-test "what blocks follows the product's own inclusions as they're replaced" {
-  var routes = Routes(product.parse("""
-    product app
-      copied: outer
-    component outer
-      license: Weak OR Strong
-      copied: inner
-    component inner
-      license: Strong
-      copied: app, odd
-    component odd
-      license: Strong OR Mystery
-    """))
-  parsed = policy.parse(lawyers_table)
-  conflicts = Set<Text>.of(["strong", "weak"])
-  expect find_blocking(routes, parsed, conflicts) == [1, 2]
-
-  routes.set_own([Inclusion { how: :linked, child: 1 }])
-  expect find_blocking(routes, parsed, conflicts) == [2]
-
-  // The cycle leads back to the product, but not on to what the product used to include.
-  routes.set_own([Inclusion { how: :copied, child: 2 }])
-  expect find_blocking(routes, parsed, conflicts) == [2]
-
-  routes.set_own([])
-  expect find_blocking(routes, parsed, conflicts).is_empty()
-}

@@ -41,3 +41,35 @@ awk 'BEGIN {
 "$PROGRAM" expressions table Open Shared > out
 grep -qx 'Open is blocked by 2 components:' out
 [ "$(grep -c ', in wide$' out)" -eq 100000 ]
+
+cat >> table <<END
+obligation share-copies
+  means: share what it's copied into
+  passes: copied
+license Weak
+  imposes: share-copies
+license Closed
+  imposes: nothing
+  conflicts: share, share-copies
+END
+
+# A plan for 20,000 components. The product copies 300 of them, which all lead to the rest, so every
+# trial meets the whole list. Each odd one can be linked, and each even one has to go.
+awk 'BEGIN {
+  print "product app"
+  for (i = 1; i <= 300; i++) print "  copied: own" i
+  for (i = 1; i <= 300; i++) {
+    print "component own" i "\n  license: " (i % 2 ? "Weak" : "Shared") "\n  linked: core1"
+  }
+  for (i = 1; i <= 19700; i++) {
+    print "component core" i "\n  license: Shared OR Weak"
+    print "  copied: core" (i % 19700 + 1) ", core" (i * 7 % 19700 + 1)
+  }
+}' > shared-core
+timeout 60 "$PROGRAM" --unblock shared-core table Closed Shared > out
+grep -qx 'To unblock Closed, make 300 changes:' out
+[ "$(grep -c '^  change app -copied-> own[0-9]*[13579] to linked$' out)" -eq 150 ]
+[ "$(grep -c '^  drop app -copied-> own[0-9]*[02468]$' out)" -eq 150 ]
+[ "$(grep -c '^    because of own[0-9]*$' out)" -eq 300 ]
+grep -qx 'With these changes, Closed would work.' out
+[ "$(grep -c '^    core[0-9]* under Weak$' out)" -eq 19700 ]

@@ -1,0 +1,36 @@
+const lawyers_table = """
+  obligation strong
+    means: share the whole work
+    passes: copied, linked
+  obligation weak
+    means: share what was copied
+    passes: copied
+  license Weak
+    imposes: weak
+  license Strong
+    imposes: strong
+  """
+
+test "what blocks follows the product's own inclusions as they're replaced" {
+  components = product.parse("""
+    product app
+      copied: outer
+    component outer
+      license: Weak OR Strong
+      copied: inner
+    component inner
+      license: Strong
+      copied: app, odd
+    component odd
+      license: Strong OR Mystery
+    """)
+  parsed = policy.parse(lawyers_table)
+  conflicts = Set<Text>.of(["strong", "weak"])
+  var trial = Trial(components, parsed, conflicts)
+  expect trial.blocking_with([Inclusion { how: :copied, child: 1 }]) == [1, 2]
+  expect trial.blocking_with([Inclusion { how: :linked, child: 1 }]) == [2]
+
+  // The cycle leads back to the product, but not on to what the product used to include.
+  expect trial.blocking_with([Inclusion { how: :copied, child: 2 }]) == [2]
+  expect trial.blocking_with([]).is_empty()
+}
