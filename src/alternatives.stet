@@ -5,7 +5,7 @@ import ./expression { Expression, License }
 pub type Attempt = possible(taken: List<License>) | impossible(obstacles: List<License>)
 
 // What an expression means: whether someone who follows these licenses may use the component.
-pub spec fn satisfies(followed: Set<License>, offer: Expression) -> Bool {
+pub spec fn satisfies(followed: [License], offer: Expression) -> Bool {
   match offer {
     :license(license) => followed.has(license)
     :all_of(parts) => every part in parts { satisfies(followed, part) }
@@ -15,14 +15,14 @@ pub spec fn satisfies(followed: Set<License>, offer: Expression) -> Bool {
 
 // Following all of these licenses is enough.
 pub spec fn suffice(licenses: [License], offer: Expression) -> Bool {
-  every followed: Set<License> {
+  every followed: List<License> {
     if (every license in licenses { followed.has(license) }) { satisfies(followed, offer) }
   }
 }
 
 // Every alternative has at least one of these licenses.
 pub spec fn are_unavoidable(licenses: [License], offer: Expression) -> Bool {
-  every followed: Set<License> {
+  every followed: List<License> {
     if satisfies(followed, offer) {
       any license in licenses { followed.has(license) }
     }
@@ -92,5 +92,19 @@ pub fn avoid(offer: Expression, is_barred: pure fn(Str) -> Bool) -> Attempt {
 
       if is_possible { :possible(taken) } else { :impossible(obstacles) }
     }
+  }
+}
+
+// Licenses that are enough for an expression include one of any that are unavoidable.
+pub proof fn must_overlap(obstacles: [License], offer: Expression) {
+  require are_unavoidable(obstacles, offer)
+  claim every taken: List<License> {
+    if suffice(taken, offer) {
+      any license in obstacles { taken.has(license) }
+    }
+  }
+
+  prove every taken: List<License> {
+    if suffice(taken, offer) { satisfies(taken, offer) }
   }
 }

@@ -1,9 +1,9 @@
 // Plans the changes to the product's own inclusions that unblock a candidate.
 import ./findings { Finding }
 import ./policy { Policy }
-import ./product { Id, Inclusion, Product, root }
+import ./product { Id, Inclusion, Product }
 import ./routes { Passage, Routes }
-import ./trials { Trial }
+import ./trials { Case, Trial }
 
 pub type Action = keep | link | drop
 
@@ -27,7 +27,7 @@ pub fn make(declared: Product, policy: Policy, finding: Finding) -> Plan? {
   terms = policy.terms(finding.candidate) else panic("an unknown candidate isn't blocked")
   conflicts = terms.conflicts else panic("a candidate with no 'conflicts' line isn't blocked")
 
-  var trial = Trial(declared, policy, conflicts)
+  var trial = Trial(Case { declared, policy, conflicts })
   steps = decide(edit trial)
   changes = explain(edit trial, steps)
 
@@ -45,8 +45,10 @@ pub fn make(declared: Product, policy: Policy, finding: Finding) -> Plan? {
 
 // Starts with none of the product's own inclusions, and puts them back one at a time.
 fn decide(edit trial: Trial) -> List<Step> {
+  claim identical(trial.case, old trial.case) and are_within(trial.case.declared, result)
+
   // The list has the copied ones, then the linked, then the build-only, each in the order written.
-  declared = Set.of(trial.product.components[root].includes).keys()
+  declared = Set.of(trial.case.declared.own()).keys()
   var steps = declared.map(inclusion => Step { inclusion, action: :drop })
   for at, inclusion in declared {
     steps[at].action = :keep
@@ -65,6 +67,8 @@ fn decide(edit trial: Trial) -> List<Step> {
 
 // A later step can add to what a change prevents, so this waits until they're all decided.
 fn explain(edit trial: Trial, steps: [Step]) -> List<Change> {
+  proved require are_within(trial.case.declared, steps)
+
   var changes = List<Change>()
   for at, step in steps {
     if step.action is :keep { continue }
@@ -85,4 +89,8 @@ fn Step.outcome(self) -> Inclusion? {
     :link => Inclusion { how: :linked, child: @inclusion.child }
     :drop => none
   }
+}
+
+spec fn are_within(declared: Product, steps: [Step]) -> Bool {
+  every step in steps { declared.own().has(step.inclusion) }
 }

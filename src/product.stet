@@ -28,9 +28,23 @@ pub type Product { pub readonly components: List<Component> }
 
 // Replaces the product's own inclusions. That may leave components that no chain leads to.
 pub fn Product.set_own(edit self, take own: List<Inclusion>) {
-  require every inclusion in own { inclusion.child < @components.size }
+  proved require @can_include(own)
+  claim @differs_only_in_own(old self) and @own() == old own
 
   @components[root].includes = own
+}
+
+pub fn Product.own(self) -> [Inclusion] { @components[root].includes }
+
+pub spec fn Product.can_include(self, own: [Inclusion]) -> Bool {
+  every inclusion in own { inclusion.child < @components.size }
+}
+
+pub spec fn Product.differs_only_in_own(self, other: Product) -> Bool {
+  @components.size == other.components.size and every id, component in @components {
+    component.license == other.components[id].license
+      and (id == root or component.includes == other.components[id].includes)
+  }
 }
 
 // Takes a component that no chain leads to out of every verdict. It keeps its name and its place,

@@ -90,16 +90,7 @@ pub fn Routes.reaches(self, passage: Passage, to: Id) -> Bool {
   claim result == not is_cut_off(@product, passage, to)
 
   arrivals = @arrivals(passage)
-  prove every chain: List<Inclusion> {
-    if is_chain(@product, passage, chain, to) { arrivals[to] is not :never_came }
-  } by {
-    misses_no_chain(@product, passage, arrivals, chain, to)
-  }
-
-  prove if arrivals[to] is not :never_came { not is_cut_off(@product, passage, to) } by {
-    has_chain(@product, passage, arrivals, to)
-  }
-
+  proof finds_what_chains_reach(@product, passage, arrivals, to)
   arrivals[to] is not :never_came
 }
 
@@ -144,7 +135,17 @@ fn Routes.arrivals(self, passage: Passage) -> [Arrival] {
 
 // Says of each component whether any chain leads to it, for a caller that needs just one Passage.
 pub fn reached(product: Product, passage: Passage) -> List<Bool> {
-  search(product, passage).map(arrival => arrival is not :never_came)
+  claim result.size == product.components.size
+  claim every id, is_reached in result { is_reached == not is_cut_off(product, passage, id) }
+
+  arrivals = search(product, passage)
+  prove every id, arrival in arrivals {
+    (arrival is :never_came) == is_cut_off(product, passage, id)
+  } by {
+    finds_what_chains_reach(product, passage, arrivals, id)
+  }
+
+  arrivals.map(arrival => arrival is not :never_came)
 }
 
 // Each arrival is by a declared inclusion that can be passed, from a component that was reached.
@@ -234,6 +235,20 @@ fn search(product: Product, passage: Passage) -> List<Arrival> {
   }
 
   arrivals
+}
+
+proof fn finds_what_chains_reach(product: Product, passage: Passage, arrivals: [Arrival], to: Id) {
+  require is_sound(product, passage, arrivals), is_complete(product, passage, arrivals)
+  require to < arrivals.size
+  claim (arrivals[to] is :never_came) == is_cut_off(product, passage, to)
+
+  prove every chain: List<Inclusion> {
+    if is_chain(product, passage, chain, to) { arrivals[to] is not :never_came }
+  } by {
+    misses_no_chain(product, passage, arrivals, chain, to)
+  }
+
+  if arrivals[to] is not :never_came { has_chain(product, passage, arrivals, to) }
 }
 
 proof fn misses_no_chain(

@@ -1,69 +1,248 @@
 // Says which components would block a candidate if the product's own inclusions were different.
 // A plan asks that hundreds of times, so this builds no chains, and skips whatever can't matter.
-import ./alternatives { avoid }
-import ./expression { Expression }
+import ./alternatives { avoid, must_overlap, suffice }
+import ./expression { Expression, License }
 import ./policy { Policy }
-import ./product { Id, Inclusion, Product }
-import ./routes { Passage }
+import ./product { Id, Inclusion, Product, root }
+import ./routes { Passage, is_chain, is_cut_off }
+import ./verdicts { blocks, is_clear_in }
+
+// A product as it's declared, and a candidate with these conflicts.
+pub data Case { declared: read Product, policy: read Policy, conflicts: read Set<Text> }
 
 pub type Trial {
-  pub readonly product: Product,
-  pub readonly policy: read Policy,
-  pub readonly conflicts: read Set<Text>,
-  suspects: List<Id>,  // The components that would block if every obligation reached the product.
-  passages: Set<Passage>,  // How the conflicting obligations of those components pass.
+  pub readonly case: Case,
+  draft: Product,          // The product with the own inclusions that were tried last.
+  suspects: List<Id>,      // Those that would block if every obligation reached the product.
+  passages: Set<Passage>,  // How the suspects' conflicting obligations pass.
 }
+  claim @draft.differs_only_in_own(@case.declared)
+  claim is_in_order(@suspects) and every id in @suspects { id < @draft.components.size }
+  claim every id: Id { @case.accounts_for(id, @suspects, @passages) }
 
-pub fn Trial.new(take product: Product, policy: Policy, conflicts: Set<Text>) -> Trial {
+// For each Passage, whether a chain leads to each component.
+type Reached = Map<Passage, List<Bool>>
+
+pub fn Trial.new(case: Case) -> Trial {
+  claim identical(result.case, case)
+
   var suspects = List<Id>(), passages = Set<Passage>()
-  for id, component in product.components {
+  for id, component in case.declared.components {
+    invariant is_in_order(suspects) and every suspect in suspects { suspect < id }
+    invariant every done in 0..id { case.accounts_for(done, suspects, passages) }
+
     offer = component.license else continue
-    if must_clash(offer, policy, conflicts, _ => true) {
+    if case.is_suspect(offer) {
       suspects.push(id)
-      passages.add_all(passages_in(offer, policy, conflicts))
+      passages.add_all(case.passages_in(offer))
     }
   }
 
-  Trial { product, policy, conflicts, suspects, passages }
+  Trial { case, draft: case.declared, suspects, passages }
 }
 
-// Gives the product these as its own inclusions, and returns what blocks then, in the list's order.
-pub fn Trial.blocking_with(edit self, take own: List<Inclusion>) -> List<Id> {
-  @product.set_own(own)
-  var reached = Map<Passage, List<Bool>>()
-  for passage in @passages { reached[passage] = routes.reached(@product, passage) }
+// Returns what would block if these were the product's own inclusions.
+pub fn Trial.blocking_with(edit self, own: [Inclusion]) -> List<Id> {
+  proved require @case.declared.can_include(own)
+  claim identical(@case, old @case)
+  claim @case.are_blocking(own, result)
 
-  var blocking = List<Id>()
-  for id in @suspects {
-    offer = @product.components[id].license else panic("a suspect has a license")
-    if must_clash(offer, @policy, @conflicts, passage => reached[passage][id]) { blocking.push(id) }
+  @draft.set_own(own)
+  blocking = @case.find_blocking(@draft, @suspects, @passages)
+  prove every id: Id { blocking.has(id) == @case.would_block(own, id) } by {
+    draft_decides(@case, @draft, id)
   }
 
   blocking
 }
 
-// Whether every alternative has a conflicting obligation that reaches the product.
-fn must_clash(
-  offer: Expression,
-  policy: Policy,
-  conflicts: Set<Text>,
-  reaches: pure fn(Passage) -> Bool,
-) -> Bool {
-  avoid(
-    offer,
-    license => policy.terms(license) is some(terms)
-      and terms.imposes.any(each => conflicts.has(each.name) and reaches(each.passage)),
-  ) is :impossible(_)
+fn Case.find_blocking(self, draft: Product, suspects: [Id], passages: Set<Passage>) -> List<Id> {
+  proved require is_in_order(suspects) and every id in suspects { id < draft.components.size }
+  proved require draft.differs_only_in_own(@declared)
+  proved require every id: Id { @accounts_for(id, suspects, passages) }
+  claim is_in_order(result)
+  claim every id: Id { result.has(id) == blocks(draft, @policy, @conflicts, id) }
+
+  var reached = Reached()
+  for passage in passages {
+    invariant is_search_of(draft, reached)
+
+    reached[passage] = routes.reached(draft, passage)
+  }
+
+  var blocking = List<Id>()
+  for at, id in suspects {
+    invariant is_in_order(blocking)
+    invariant every found in blocking {
+      suspects[..at].has(found) and blocks(draft, @policy, @conflicts, found)
+    }
+
+    invariant every done in suspects[..at] {
+      if blocks(draft, @policy, @conflicts, done) { blocking.has(done) }
+    }
+
+    offer = draft.components[id].license else panic("a suspect has a license")
+    if @is_blocked_by(draft, reached, id, offer) { blocking.push(id) }
+  }
+
+  blocking
 }
 
-fn passages_in(offer: Expression, policy: Policy, conflicts: Set<Text>) -> Set<Passage> {
+fn Case.is_blocked_by(self, draft: Product, reached: Reached, id: Id, offer: Expression) -> Bool {
+  proved require id < draft.components.size and draft.components[id].license == offer
+  proved require is_search_of(draft, reached)
+  proved require any passages: Set<Passage> {
+    @covers(offer, passages) and every passage in passages { reached.has(passage) }
+  }
+
+  claim result == blocks(draft, @policy, @conflicts, id)
+
+  :impossible(obstacles) =
+    avoid(offer, license => @has_clash(license, reached, id)) else return false
+  proof must_overlap(obstacles, offer)
+  true
+}
+
+fn Case.has_clash(self, license: Str, reached: Reached, id: Id) -> Bool {
+  terms = @policy.terms(license) else return false
+  terms.imposes.any(each => {
+    @conflicts.has(each.name) and reached.get(each.passage) is some(marks) and marks.get(id) == true
+  })
+}
+
+fn Case.is_suspect(self, offer: Expression) -> Bool {
+  claim result or @is_harmless(offer)
+
+  avoid(offer, license => @could_clash(license)) is :impossible(_)
+}
+
+fn Case.could_clash(self, license: Str) -> Bool {
+  @policy.terms(license) is some(terms) and terms.imposes.any(each => @conflicts.has(each.name))
+}
+
+fn Case.passages_in(self, offer: Expression) -> Set<Passage> {
+  claim @covers(offer, result)
+
   var passages = Set<Passage>()
-  for license in offer.licenses() {
-    terms = policy.terms(license) else continue
-    for obligation in terms.imposes {
-      if conflicts.has(obligation.name) { passages.add(obligation.passage) }
+  licenses = offer.licenses().keys()
+  for at, license in licenses {
+    invariant every done in licenses[..at] { @covers_license(done, passages) }
+
+    terms = @policy.terms(license) else continue
+    for position, obligation in terms.imposes {
+      invariant every done in licenses[..at] { @covers_license(done, passages) }
+      invariant every done in terms.imposes[..position] {
+        if @conflicts.has(done.name) { passages.has(done.passage) }
+      }
+
+      if @conflicts.has(obligation.name) { passages.add(obligation.passage) }
     }
   }
 
   passages
+}
+
+// ## What a trial promises
+
+// These are exactly the components that would block, in the order of the list.
+pub spec fn Case.are_blocking(self, own: [Inclusion], ids: [Id]) -> Bool {
+  is_in_order(ids) and every id: Id { ids.has(id) == @would_block(own, id) }
+}
+
+// The component blocks the product that has these as its own inclusions, or some part of that
+// product. Those come to the same, as `draft_decides` proves.
+pub spec fn Case.would_block(self, own: [Inclusion], id: Int) -> Bool {
+  any part: Product {
+    @has_part(own, part) and blocks(part, @policy, @conflicts, id)
+  }
+}
+
+// The part has no license or inclusion that the product wouldn't have with these as its own.
+pub spec fn Case.has_part(self, own: [Inclusion], part: Product) -> Bool {
+  part.components.size == @declared.components.size and every id, component in part.components {
+    (component.license is none or component.license == @declared.components[id].license)
+      and every inclusion in component.includes {
+        if id == root {
+          own.has(inclusion)
+        } else {
+          @declared.components[id].includes.has(inclusion)
+        }
+      }
+  }
+}
+
+pub spec fn is_in_order(ids: [Id]) -> Bool {
+  every later in 0..ids.size {
+    every earlier in 0..later { ids[earlier] < ids[later] }
+  }
+}
+
+// Some alternative has no conflicting obligation at all, so it doesn't matter what leads to it.
+spec fn Case.is_harmless(self, offer: Expression) -> Bool {
+  any taken: List<License> {
+    suffice(taken, offer) and every license in taken { not @could_clash(license) }
+  }
+}
+
+// Every conflicting obligation of the expression's licenses has a Passage that's searched.
+spec fn Case.covers(self, offer: Expression, passages: Set<Passage>) -> Bool {
+  every license: License {
+    if offer.mentions(license) { @covers_license(license, passages) }
+  }
+}
+
+spec fn Case.covers_license(self, license: Str, passages: Set<Passage>) -> Bool {
+  terms = @policy.terms(license) else return true
+  every each in terms.imposes {
+    if @conflicts.has(each.name) { passages.has(each.passage) }
+  }
+}
+
+// The component is a suspect whose Passages are all searched, or else it can never block.
+spec fn Case.accounts_for(self, id: Id, suspects: [Id], passages: Set<Passage>) -> Bool {
+  if id < @declared.components.size and @declared.components[id].license is some(offer) {
+    if suspects.has(id) { @covers(offer, passages) } else { @is_harmless(offer) }
+  } else {
+    true
+  }
+}
+
+spec fn is_search_of(product: Product, reached: Reached) -> Bool {
+  every passage, marks in reached {
+    marks.size == product.components.size
+      and every id, is_reached in marks { is_reached == not is_cut_off(product, passage, id) }
+  }
+}
+
+// More inclusions only make more chains, so whatever blocks a part blocks the whole.
+proof fn draft_decides(case: Case, draft: Product, id: Id) {
+  require draft.differs_only_in_own(case.declared)
+  claim case.would_block(draft.own(), id) == blocks(draft, case.policy, case.conflicts, id)
+
+  prove case.has_part(draft.own(), draft)
+  prove every part: Product {
+    if case.has_part(draft.own(), part) and blocks(part, case.policy, case.conflicts, id) {
+      blocks(draft, case.policy, case.conflicts, id)
+    }
+  } by {
+    blocks_the_whole(case, draft, part, id)
+  }
+}
+
+proof fn blocks_the_whole(case: Case, draft: Product, part: Product, id: Id) {
+  require draft.differs_only_in_own(case.declared), case.has_part(draft.own(), part)
+  require blocks(part, case.policy, case.conflicts, id)
+  claim blocks(draft, case.policy, case.conflicts, id)
+
+  prove every passage: Passage {
+    every chain: List<Inclusion> {
+      if is_chain(part, passage, chain, id) { is_chain(draft, passage, chain, id) }
+    }
+  }
+
+  prove every license: License {
+    if is_clear_in(draft, case.policy, case.conflicts, id, license) {
+      is_clear_in(part, case.policy, case.conflicts, id, license)
+    }
+  }
 }

@@ -26,7 +26,7 @@ test "what blocks follows the product's own inclusions as they're replaced" {
     """)
   parsed = policy.parse(lawyers_table)
   conflicts = Set<Text>.of(["strong", "weak"])
-  var trial = Trial(components, parsed, conflicts)
+  var trial = Trial(Case { declared: components, policy: parsed, conflicts })
   expect trial.blocking_with([Inclusion { how: :copied, child: 1 }]) == [1, 2]
   expect trial.blocking_with([Inclusion { how: :linked, child: 1 }]) == [2]
 

@@ -2,7 +2,7 @@
 import ./alternatives { are_mentioned, are_unavoidable, avoid, suffice }
 import ./expression { Expression, License }
 import ./policy { Obligation, Policy }
-import ./product { Id, Inclusion }
+import ./product { Id, Inclusion, Product }
 import ./routes { Routes, is_chain, is_cut_off, is_shortest }
 
 pub type Verdict =
@@ -167,11 +167,21 @@ spec fn Question.offer(self, id: Int) -> Expression? {
   }
 }
 
-// No chain carries up a conflicting obligation that the table gives this license.
 spec fn Question.is_clear(self, id: Int, license: Str) -> Bool {
-  if @policy.terms(license) is some(terms) {
+  is_clear_in(@routes.product, @policy, @conflicts, id, license)
+}
+
+// No chain carries up a conflicting obligation that the table gives this license.
+pub spec fn is_clear_in(
+  product: Product,
+  policy: Policy,
+  conflicts: Set<Text>,
+  id: Int,
+  license: Str,
+) -> Bool {
+  if policy.terms(license) is some(terms) {
     every obligation in terms.imposes {
-      if @conflicts.has(obligation.name) { is_cut_off(@routes.product, obligation.passage, id) }
+      if conflicts.has(obligation.name) { is_cut_off(product, obligation.passage, id) }
     }
   } else {
     true
@@ -207,12 +217,19 @@ spec fn Question.is_to_blame(self, blocker: Blocker) -> Bool {
     }
 }
 
-// The component has an alternative with no clash, though it may have an unknown license.
 spec fn Question.has_way_out(self, id: Int) -> Bool {
-  offer = @offer(id) else return true
-  any taken: List<License> {
-    suffice(taken, offer) and every license in taken { @is_clear(id, license) }
-  }
+  not blocks(@routes.product, @policy, @conflicts, id)
+}
+
+// The component has no alternative without a clash, not even one with an unknown license. Verdicts
+// and plans both go by this.
+pub spec fn blocks(product: Product, policy: Policy, conflicts: Set<Text>, id: Int) -> Bool {
+  0 <= id < product.components.size
+    and product.components[id].license is some(offer)
+    and not any taken: List<License> {
+      suffice(taken, offer)
+        and every license in taken { is_clear_in(product, policy, conflicts, id, license) }
+    }
 }
 
 // The component has a way out, but every alternative has a clash or an unknown license.
