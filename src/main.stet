@@ -63,6 +63,8 @@ fn check(options: Options) -> Report {
       }
   }
 
+  claim if succeeds { result.has_plans(options.unblock) }
+
   candidates = options.candidates.map(text => parse_candidate(text))
   components = load(options.components, text => product.parse(text))
   lawyers_table = load(options.lawyers_table, text => policy.parse(text))

@@ -1,9 +1,10 @@
 // Plans the changes to the product's own inclusions that unblock a candidate.
-import ./findings { Finding }
+import ./findings { Finding, can_be_met, is_right }
 import ./policy { Policy }
-import ./product { Id, Inclusion, Product }
-import ./routes { Passage, Routes }
-import ./trials { Case, Trial }
+import ./product { Id, Inclusion, Product, root }
+import ./routes { Passage, Routes, is_chain, is_cut_off }
+import ./trials { Case, Trial, is_in_order }
+import ./verdicts { blocks }
 
 pub type Action = keep | link | drop
 
@@ -23,67 +24,153 @@ const any_kind = Passage { copied: true, linked: true, build_only: true }
 
 // Returns none unless the candidate is blocked.
 pub fn make(declared: Product, policy: Policy, finding: Finding) -> Plan? {
+  claim (result is not none) == (finding.verdict is :blocked(_))
+  claim if result is some(plan) { is_plan_for(declared, policy, finding.candidate, plan) }
+
   if finding.verdict is not :blocked(_) { return none }
   terms = policy.terms(finding.candidate) else panic("an unknown candidate isn't blocked")
   conflicts = terms.conflicts else panic("a candidate with no 'conflicts' line isn't blocked")
 
-  var trial = Trial(Case { declared, policy, conflicts })
+  case = Case { declared, policy, conflicts }
+  var trial = Trial(case)
   steps = decide(edit trial)
   changes = explain(edit trial, steps)
+  own = own_after(steps)
+  (revised, gone) = revise(declared, own)
+  after = Routes(revised)
+  promise = findings.assess(after, policy, finding.candidate)
 
-  var revised = declared, gone = List<Id>()
-  revised.set_own(own_after(steps))
-  for id, is_reached in routes.reached(revised, any_kind) {
-    if not is_reached {
-      revised.retire(id)
-      gone.push(id)
-    }
-  }
-
-  Plan { changes, gone, promise: findings.assess(Routes(revised), policy, finding.candidate) }
+  prove case.has_part(own, after.product)
+  prove every id: Id { not blocks(after.product, policy, conflicts, id) }
+  proof verdicts.is_blocked_only_by_a_blocker(after, policy, finding.candidate, promise.verdict)
+  prove keeps_promise(case, steps, gone, after, promise)
+  Plan { changes, gone, promise }
 }
 
 // Starts with none of the product's own inclusions, and puts them back one at a time.
 fn decide(edit trial: Trial) -> List<Step> {
-  claim identical(trial.case, old trial.case) and are_within(trial.case.declared, result)
+  claim identical(trial.case, old trial.case)
+  claim are_steps_of(trial.case.declared, result) and not is_blocked(trial.case, result)
+  claim every at in 0..result.size { is_needed(trial.case, result, at) }
 
   // The list has the copied ones, then the linked, then the build-only, each in the order written.
   declared = Set.of(trial.case.declared.own()).keys()
   var steps = declared.map(inclusion => Step { inclusion, action: :drop })
-  for at, inclusion in declared {
-    steps[at].action = :keep
-    if trial.blocking_with(own_after(steps)).is_empty() { continue }
+  if is_blocked_after(edit trial, steps) { panic("nothing blocks a product that includes nothing") }
 
-    if inclusion.how is :copied {
-      steps[at].action = :link
-      if trial.blocking_with(own_after(steps)).is_empty() { continue }
+  spec case = trial.case
+  for at in 0..declared.size {
+    invariant identical(trial.case, case)
+    invariant steps.size == declared.size
+      and every i, step in steps { step.inclusion == declared[i] }
+    invariant every i in at..steps.size { steps[i].action is :drop }
+    invariant are_steps_of(case.declared, steps) and not is_blocked(case, steps)
+    invariant every done in 0..at { is_needed(case, steps, done) }
+
+    spec before = steps
+    steps[at].action = choose(edit trial, steps, at)
+    prove every done in 0..at { is_needed(case, steps, done) } by {
+      stays_needed(case, before, at, steps[at].action, done)
     }
-
-    steps[at].action = :drop
   }
 
   steps
 }
 
+// Decides whether one inclusion can come back, and how.
+fn choose(edit trial: Trial, steps: [Step], at: Size) -> Action {
+  proved require at < steps.size and are_within(trial.case.declared, steps)
+  claim identical(trial.case, old trial.case)
+  claim result is :drop or not is_blocked(trial.case, with_action(steps, at, result))
+  claim is_needed(trial.case, with_action(steps, at, result), at)
+  claim if result is :link { steps[at].inclusion.how is :copied }
+
+  var tried = copy steps
+  tried[at].action = :keep
+  if not is_blocked_after(edit trial, tried) { return :keep }
+  if steps[at].inclusion.how is not :copied { return :drop }
+
+  tried[at].action = :link
+  if is_blocked_after(edit trial, tried) { :drop } else { :link }
+}
+
+fn is_blocked_after(edit trial: Trial, steps: [Step]) -> Bool {
+  proved require are_within(trial.case.declared, steps)
+  claim identical(trial.case, old trial.case) and result == is_blocked(trial.case, steps)
+
+  not trial.blocking_with(own_after(steps)).is_empty()
+}
+
 // A later step can add to what a change prevents, so this waits until they're all decided.
 fn explain(edit trial: Trial, steps: [Step]) -> List<Change> {
   proved require are_within(trial.case.declared, steps)
+  proved require every at in 0..steps.size { is_needed(trial.case, steps, at) }
+  claim are_changes_of(old trial.case, steps, result)
 
+  spec case = trial.case
   var changes = List<Change>()
   for at, step in steps {
+    invariant identical(trial.case, case)
+    invariant changes.map(each => each.step) == steps[..at].filter(each => each.action is not :keep)
+    invariant every change in changes { is_explained(case, steps, change) }
+
     if step.action is :keep { continue }
     var undone = copy steps
     undone[at].action = :keep
+    prove undone == with_action(steps, at, :keep)
     changes.push(Change { step, because_of: trial.blocking_with(own_after(undone)) })
   }
 
   changes
 }
 
-fn own_after(steps: [Step]) -> List<Inclusion> { steps.filter_map(step => step.outcome()) }
+// Returns the product with these as its own inclusions, and the components that are gone from it.
+fn revise(declared: Product, own: [Inclusion]) -> (Product, List<Id>) {
+  proved require declared.can_include(own)
+  claim is_revision(declared, own, result.1, result.0)
+
+  var revised = declared, gone = List<Id>()
+  revised.set_own(own)
+  spec whole = revised
+  reached = routes.reached(revised, any_kind)
+  for id, is_reached in reached {
+    invariant is_in_order(gone)
+      and every each: Id { gone.has(each) == (each < id and not reached[each]) }
+    invariant revised.components.size == whole.components.size
+    invariant every at, component in revised.components {
+      component.includes == whole.components[at].includes
+        and component.license == if gone.has(at) { none } else { whole.components[at].license }
+    }
+
+    if not is_reached {
+      revised.retire(id)
+      gone.push(id)
+    }
+  }
+
+  prove every id: Id {
+    every chain: List<Inclusion> {
+      is_chain(revised, any_kind, chain, id) == is_chain(whole, any_kind, chain, id)
+    }
+  }
+
+  (revised, gone)
+}
+
+fn own_after(steps: [Step]) -> List<Inclusion> {
+  claim result == left_by(steps)
+
+  steps.filter_map(step => step.outcome())
+}
 
 // The inclusion that the product is left with, if any.
 fn Step.outcome(self) -> Inclusion? {
+  claim match @action {
+    :keep => result == @inclusion
+    :link => result is some(left) and left.how is :linked and left.child == @inclusion.child
+    :drop => result is none
+  }
+
   match @action {
     :keep => @inclusion
     :link => Inclusion { how: :linked, child: @inclusion.child }
@@ -91,6 +178,120 @@ fn Step.outcome(self) -> Inclusion? {
   }
 }
 
+// ## What a plan promises
+
+pub spec fn is_plan_for(declared: Product, policy: Policy, candidate: Str, plan: Plan) -> Bool {
+  terms = policy.terms(candidate) else return false
+  conflicts = terms.conflicts else return false
+  case = Case { declared, policy, conflicts }
+  plan.promise.candidate == candidate and any steps: List<Step> {
+    are_steps_of(declared, steps)
+      and (every at in 0..steps.size { is_needed(case, steps, at) })
+      and are_changes_of(case, steps, plan.changes)
+      and any after: Routes { keeps_promise(case, steps, plan.gone, after, plan.promise) }
+  }
+}
+
+// Each of the product's own inclusions has one step, and only a copied one is changed to linked.
+spec fn are_steps_of(declared: Product, steps: [Step]) -> Bool {
+  are_within(declared, steps)
+    and (every inclusion in declared.own() {
+      any step in steps { step.inclusion == inclusion }
+    })
+    and every at, step in steps {
+      (if step.action is :link { step.inclusion.how is :copied })
+        and every earlier in 0..at { steps[earlier].inclusion != step.inclusion }
+    }
+}
+
 spec fn are_within(declared: Product, steps: [Step]) -> Bool {
   every step in steps { declared.own().has(step.inclusion) }
+}
+
+// The product's own inclusions, once these steps are taken.
+spec fn left_by(steps: [Step]) -> [Inclusion] { steps.filter_map(step => step.outcome()) }
+
+spec fn with_action(steps: [Step], at: Int, action: Action) -> [Step] {
+  if 0 <= at < steps.size { steps.with_item_at(at, Step { ..steps[at], action }) } else { steps }
+}
+
+spec fn is_blocked(case: Case, steps: [Step]) -> Bool {
+  any id: Id { case.would_block(left_by(steps), id) }
+}
+
+// With the other steps taken, no milder action would do for this one.
+spec fn is_needed(case: Case, steps: [Step], at: Int) -> Bool {
+  step = steps.get(at) else return false
+  (step.action is :keep or is_blocked(case, with_action(steps, at, :keep)))
+    and if step.action is :drop and step.inclusion.how is :copied {
+      is_blocked(case, with_action(steps, at, :link))
+    }
+}
+
+spec fn are_changes_of(case: Case, steps: [Step], changes: [Change]) -> Bool {
+  changes.map(each => each.step) == steps.filter(each => each.action is not :keep)
+    and every change in changes { is_explained(case, steps, change) }
+}
+
+// Its reasons are exactly what would block if it alone were undone, and there's at least one.
+spec fn is_explained(case: Case, steps: [Step], change: Change) -> Bool {
+  not change.because_of.is_empty() and any at in 0..steps.size {
+    steps[at] == change.step
+      and case.are_blocking(left_by(with_action(steps, at, :keep)), change.because_of)
+  }
+}
+
+// The promise is the finding on the product after the steps, and nothing blocks that product.
+spec fn keeps_promise(
+  case: Case,
+  steps: [Step],
+  gone: [Id],
+  after: Routes,
+  promise: Finding,
+) -> Bool {
+  is_revision(case.declared, left_by(steps), gone, after.product)
+    and is_right(after, case.policy, promise)
+    and can_be_met(case.policy, promise)
+    and promise.verdict is :works(_) | :undecided(_)
+}
+
+// The product's own inclusions are replaced, and exactly what no chain then leads to is gone.
+spec fn is_revision(declared: Product, own: [Inclusion], gone: [Id], revised: Product) -> Bool {
+  revised.components.size == declared.components.size
+    and is_in_order(gone)
+    and (every id in gone { id < revised.components.size })
+    and every id, component in revised.components {
+      gone.has(id)
+          == is_cut_off(revised, Passage { copied: true, linked: true, build_only: true }, id)
+        and component.license == (if gone.has(id) { none } else { declared.components[id].license })
+        and component.includes == if id == root { own } else { declared.components[id].includes }
+    }
+}
+
+// Putting a dropped inclusion back never makes an earlier change needless.
+proof fn stays_needed(case: Case, steps: [Step], at: Int, action: Action, done: Int) {
+  require 0 <= done < at < steps.size, steps[at].action is :drop, is_needed(case, steps, done)
+  claim is_needed(case, with_action(steps, at, action), done)
+
+  stays_blocked(
+    case,
+    with_action(steps, done, :keep),
+    with_action(with_action(steps, at, action), done, :keep),
+  )
+  stays_blocked(
+    case,
+    with_action(steps, done, :link),
+    with_action(with_action(steps, at, action), done, :link),
+  )
+}
+
+proof fn stays_blocked(case: Case, fewer: [Step], more: [Step]) {
+  require fewer.size == more.size,
+    every at, step in fewer { step.action is :drop or step == more[at] }
+  claim if is_blocked(case, fewer) { is_blocked(case, more) }
+
+  prove every inclusion in left_by(fewer) { left_by(more).has(inclusion) }
+  prove every part: Product {
+    if case.has_part(left_by(fewer), part) { case.has_part(left_by(more), part) }
+  }
 }

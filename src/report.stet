@@ -2,7 +2,7 @@
 import ./duties { Duties }
 import ./expression { License }
 import ./findings { Finding, assess, can_be_met, is_right }
-import ./plans { Change, Plan }
+import ./plans { Change, Plan, is_plan_for }
 import ./policy { Policy }
 import ./product { Id, Inclusion, root }
 import ./routes { Routes }
@@ -18,6 +18,11 @@ pub type Report {
   claim every finding in @findings { is_right(@routes, @policy, finding) }
   // Whoever meets the obligations that are listed never has to break their own license.
   claim every finding in @findings { can_be_met(@policy, finding) }
+  claim @plans.size == @findings.size and every at, finding in @findings {
+    if @plans[at] is some(plan) {
+      is_plan_for(@routes.product, @policy, finding.candidate, plan)
+    }
+  }
 
 pub fn Report.new(
   take routes: Routes,
@@ -27,6 +32,7 @@ pub fn Report.new(
 ) -> Report {
   claim identical(result.routes, old routes) and identical(result.policy, old policy)
   claim result.findings.map(finding => finding.candidate) == candidates
+  claim result.has_plans(wants_plans)
 
   findings = candidates.map(candidate => assess(routes, policy, candidate))
   made = findings.map(finding => if wants_plans {
@@ -36,6 +42,13 @@ pub fn Report.new(
   })
 
   Report { routes, policy, findings, plans: made }
+}
+
+// If plans are wanted, exactly the blocked candidates have one. Otherwise none has.
+pub spec fn Report.has_plans(self, are_wanted: Bool) -> Bool {
+  every at, finding in @findings {
+    (@plans[at] is not none) == (are_wanted and finding.verdict is :blocked(_))
+  }
 }
 
 pub spec fn Report.has_one_that_works(self) -> Bool {

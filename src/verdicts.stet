@@ -240,3 +240,22 @@ spec fn Question.is_in_doubt(self, id: Int) -> Bool {
     }
   }
 }
+
+// Where no component blocks a candidate that the table assesses, it works or is undecided.
+pub proof fn is_blocked_only_by_a_blocker(
+  routes: Routes,
+  policy: Policy,
+  candidate: Str,
+  verdict: Verdict,
+) {
+  require is_verdict_on(routes, policy, candidate, verdict)
+  claim if policy.terms(candidate) is some(terms) and terms.conflicts is some(conflicts) {
+    (verdict is :works(_) | :undecided(_))
+      or any id: Id { blocks(routes.product, policy, conflicts, id) }
+  }
+
+  if verdict is :blocked([first, ..])
+      and routes.product.components[first.component].license is some(offer) {
+    alternatives.must_overlap(first.clashes.map(clash => clash.license), offer)
+  }
+}
