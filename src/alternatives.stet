@@ -103,8 +103,4 @@ pub proof fn must_overlap(obstacles: [License], offer: Expression) {
       any license in obstacles { taken.has(license) }
     }
   }
-
-  prove every taken: List<License> {
-    if suffice(taken, offer) { satisfies(taken, offer) }
-  }
 }

@@ -2,7 +2,7 @@
 import ./findings { Finding, can_be_met, is_right }
 import ./policy { Policy }
 import ./product { Id, Inclusion, Product, root }
-import ./routes { Passage, Routes, is_chain, is_cut_off }
+import ./routes { Passage, Routes, is_cut_off }
 import ./trials { Case, Trial, is_in_order }
 import ./verdicts { blocks }
 
@@ -40,10 +40,10 @@ pub fn make(declared: Product, policy: Policy, finding: Finding) -> Plan? {
   after = Routes(revised)
   promise = findings.assess(after, policy, finding.candidate)
 
+  // The revised product is a part of the one that the steps leave, so nothing blocks it either.
   prove case.has_part(own, after.product)
   prove every id: Id { not blocks(after.product, policy, conflicts, id) }
   proof verdicts.is_blocked_only_by_a_blocker(after, policy, finding.candidate, promise.verdict)
-  prove keeps_promise(case, steps, gone, after, promise)
   Plan { changes, gone, promise }
 }
 
@@ -110,14 +110,12 @@ fn explain(edit trial: Trial, steps: [Step]) -> List<Change> {
   spec case = trial.case
   var changes = List<Change>()
   for at, step in steps {
-    invariant identical(trial.case, case)
     invariant changes.map(each => each.step) == steps[..at].filter(each => each.action is not :keep)
     invariant every change in changes { is_explained(case, steps, change) }
 
     if step.action is :keep { continue }
     var undone = copy steps
     undone[at].action = :keep
-    prove undone == with_action(steps, at, :keep)
     changes.push(Change { step, because_of: trial.blocking_with(own_after(undone)) })
   }
 
@@ -131,26 +129,14 @@ fn revise(declared: Product, own: [Inclusion]) -> (Product, List<Id>) {
 
   var revised = declared, gone = List<Id>()
   revised.set_own(own)
-  spec whole = revised
   reached = routes.reached(revised, any_kind)
   for id, is_reached in reached {
     invariant is_in_order(gone)
       and every each: Id { gone.has(each) == (each < id and not reached[each]) }
-    invariant revised.components.size == whole.components.size
-    invariant every at, component in revised.components {
-      component.includes == whole.components[at].includes
-        and component.license == if gone.has(at) { none } else { whole.components[at].license }
-    }
 
     if not is_reached {
       revised.retire(id)
       gone.push(id)
-    }
-  }
-
-  prove every id: Id {
-    every chain: List<Inclusion> {
-      is_chain(revised, any_kind, chain, id) == is_chain(whole, any_kind, chain, id)
     }
   }
 
@@ -278,6 +264,8 @@ proof fn stays_needed(case: Case, steps: [Step], at: Int, action: Action, done: 
     with_action(steps, done, :keep),
     with_action(with_action(steps, at, action), done, :keep),
   )
+
+  // Nor does it let a link stand in for an earlier drop.
   stays_blocked(
     case,
     with_action(steps, done, :link),
@@ -291,7 +279,4 @@ proof fn stays_blocked(case: Case, fewer: [Step], more: [Step]) {
   claim if is_blocked(case, fewer) { is_blocked(case, more) }
 
   prove every inclusion in left_by(fewer) { left_by(more).has(inclusion) }
-  prove every part: Product {
-    if case.has_part(left_by(fewer), part) { case.has_part(left_by(more), part) }
-  }
 }

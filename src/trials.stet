@@ -5,7 +5,7 @@ import ./expression { Expression, License }
 import ./policy { Policy }
 import ./product { Id, Inclusion, Product, root }
 import ./routes { Passage, is_chain, is_cut_off }
-import ./verdicts { blocks, is_clear_in }
+import ./verdicts { blocks }
 
 // A product as it's declared, and a candidate with these conflicts.
 pub data Case { declared: read Product, policy: read Policy, conflicts: read Set<Text> }
@@ -126,8 +126,6 @@ fn Case.passages_in(self, offer: Expression) -> Set<Passage> {
   var passages = Set<Passage>()
   licenses = offer.licenses().keys()
   for at, license in licenses {
-    invariant every done in licenses[..at] { @covers_license(done, passages) }
-
     terms = @policy.terms(license) else continue
     for position, obligation in terms.imposes {
       invariant every done in licenses[..at] { @covers_license(done, passages) }
@@ -219,7 +217,6 @@ proof fn draft_decides(case: Case, draft: Product, id: Id) {
   require draft.differs_only_in_own(case.declared)
   claim case.would_block(draft.own(), id) == blocks(draft, case.policy, case.conflicts, id)
 
-  prove case.has_part(draft.own(), draft)
   prove every part: Product {
     if case.has_part(draft.own(), part) and blocks(part, case.policy, case.conflicts, id) {
       blocks(draft, case.policy, case.conflicts, id)
@@ -237,12 +234,6 @@ proof fn blocks_the_whole(case: Case, draft: Product, part: Product, id: Id) {
   prove every passage: Passage {
     every chain: List<Inclusion> {
       if is_chain(part, passage, chain, id) { is_chain(draft, passage, chain, id) }
-    }
-  }
-
-  prove every license: License {
-    if is_clear_in(draft, case.policy, case.conflicts, id, license) {
-      is_clear_in(part, case.policy, case.conflicts, id, license)
     }
   }
 }

@@ -172,7 +172,7 @@ spec fn Question.is_clear(self, id: Int, license: Str) -> Bool {
 }
 
 // No chain carries up a conflicting obligation that the table gives this license.
-pub spec fn is_clear_in(
+spec fn is_clear_in(
   product: Product,
   policy: Policy,
   conflicts: Set<Text>,
