@@ -27,6 +27,7 @@ pub type Product { pub readonly components: List<Component> }
     }
 
 // Replaces the product's own inclusions. That may leave components that no chain leads to.
+// allow(slow-guard): a search of every inclusion follows each call, and costs more than the check.
 pub fn Product.set_own(edit self, take own: List<Inclusion>) {
   proved require @can_include(own)
   claim @differs_only_in_own(old self) and @own() == old own

@@ -103,6 +103,7 @@ fn Case.is_blocked_by(self, draft: Product, reached: Reached, id: Id, offer: Exp
   true
 }
 
+// `reached` has every Passage that a suspect needs, as the claims of `is_blocked_by` prove.
 fn Case.has_clash(self, license: Str, reached: Reached, id: Id) -> Bool {
   terms = @policy.terms(license) else return false
   terms.imposes.any(each => {
