@@ -41,6 +41,48 @@ is taken for part of a license's name, and can hide a clash.
 It exits with 0 if at least one candidate works, 1 if none does, 2 for a mistake in the input, and 3
 if the report couldn't be written. A closed pipe, as with `| head`, ends it with 141.
 
+## Unblocking a candidate
+
+With `--unblock`, each blocked candidate's section is followed by a plan, which only changes what the
+product itself includes.
+
+    tmp/license-check --unblock example/components.txt example/table.txt MIT
+
+```text
+To unblock MIT, make 1 change:
+  drop lantern -linked-> renderer
+    because of glyphs
+  No longer in the product: renderer, glyphs
+
+With these changes, MIT would work.
+  Take these alternatives:
+    storage under Apache-2.0 AND MIT
+  Meet these obligations:
+    keep-notice: ship the copyright and license notices
+      from storage, runtime, tiny-json
+    patent-terms: accept the patent termination clause
+      from storage
+```
+
+A plan starts with none of the product's own inclusions, and puts them back one at a time: the copied
+ones, then the linked, then the build-only, each in the order written. Each is kept if no component
+then blocks the candidate. Otherwise a copied one is changed to linked if that's enough, as in
+`change lantern -copied-> storage to linked`, and failing that it's dropped. One that's declared twice
+counts once, but copying and linking the same component are two.
+
+No change is needless, but **a plan needn't be the shortest possible**: keeping an early inclusion can
+cost several later ones.
+
+- `because of` names every component that would block if that change alone were undone.
+- `No longer in the product` names those that no chain would lead to. Delete them from the list when
+  you make the changes.
+- The last paragraph is the section that the candidate would get then. An unknown license doesn't
+  block, so it may say that the candidate would be undecided.
+
+Each plan is made from the list as declared, which the rest of the report and the exit code still
+describe. No file is written. For 20,000 components, 300 of them the product's own, a plan takes from
+under a second to a few seconds.
+
 ## The two files
 
 Both have headings with indented fields. Lists are separated by commas, and repeating a list's field
@@ -121,6 +163,17 @@ These are proved of every report, given the list, the table and the candidates a
   writing fails, except on a closed pipe. If a file or a candidate is refused, it's 2 and there's no
   report.
 
+And these are proved of the plans:
+
+- With `--unblock`, exactly the blocked candidates get a plan. Without it, none does.
+- A plan only drops the product's own inclusions, or changes copied ones to linked.
+- With every change made, nothing blocks the candidate. The components that are no longer in the
+  product are exactly those that no chain leads to. The promised verdict, alternatives and obligations
+  meet the rules above for the product that's left.
+- Undo any one change, and the candidate is blocked again, by exactly the components that `because of`
+  names. They're in the order of the list, as are those that are no longer in the product.
+- A copied inclusion is only dropped if linking it would leave the candidate blocked.
+
 The proofs start after the text is read, and stop before the results are put into words. They cover
 runs that finish, and don't rule out a panic or running out of memory.
 
@@ -130,11 +183,14 @@ These are only tested:
 - The report's wording and layout, including that it shows each result above under the right name.
 - That the choice is the first alternative that works, with no extra license, and that a blamed
   license is shown with all of its clashes.
+- The order in which a plan puts inclusions back, and that its last paragraph is word for word what
+  the edited list would get.
 
 The printed report is compared with a slow model on random products, with names in any case,
-expressions that rely on precedence, and candidates that the table doesn't assess. The built program
-is run on 100,000 components.
+expressions that rely on precedence, and candidates that the table doesn't assess. The model makes its
+own plans, edits the list by hand, and has it checked again, with every change and with each one undone.
+The built program is run on 100,000 components, and makes a plan for 20,000.
 
 These are checked at run time, and would stop the program with a panic: that a component's number is
-in range, that a chain is only asked for where there is one, and that a chosen or blamed license is
-in the table.
+in range, that a chain is only asked for where there is one, that a chosen or blamed license is in
+the table, and that nothing blocks a product that includes nothing, which is where a plan starts.
