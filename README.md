@@ -80,7 +80,7 @@ cost several later ones.
   block, so it may say that the candidate would be undecided.
 
 Each plan is made from the list as declared, which the rest of the report and the exit code still
-describe. No file is written. For 20,000 components, 300 of them the product's own, a plan takes from
+describe. No file is written. For 20,000 components, with 300 included directly, a plan takes from
 under a second to a few seconds.
 
 ## The two files
