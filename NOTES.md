@@ -16,6 +16,9 @@ None.
 7. If we make every change in a plan, nothing blocks that candidate, and it gets exactly the verdict,
    alternatives and obligations that we were promised.
 8. No change in a plan is needless: undo any one of them, and the candidate is blocked again.
+9. Whatever we prefer, each component is taken under an alternative that its own license line offers.
+10. The obligations that we're told to meet are exactly those that reach our product from the licenses
+    taken.
 
 ## Other rules that a user would notice
 - Components don't conflict with each other, only with a candidate.
@@ -38,7 +41,16 @@ None.
   unless parentheses set it apart. One of `-._/:+'` between letters or digits doesn't count, and nor
   does a final `+`.
 - A clash shows one shortest chain, so removing that chain may uncover another. A plan covers them all.
-- Where several alternatives work, the first that's written is taken.
+- Each `OR`, however deep, takes the license that's earliest among the `--prefer` options, of those
+  that it offers by themselves and that work. If there's none, it takes the first alternative that's
+  written and works. Parentheses within a run of `OR`s make no difference.
+- A preferred license that would clash with a candidate is passed over, for that component and that
+  candidate, with no remark (rules 1 and 2). So a preference never changes a verdict or a plan's changes.
+- A preference inside an `AND` doesn't draw an outer `OR` to it: with `--prefer MIT`,
+  `A OR (B AND (C OR MIT))` is taken under `A` if that works.
+- If an `OR` offers a preferred license in two spellings, the first is shown.
+- A preferred license is refused if it would be as a candidate, or if the table doesn't have it. It
+  needs no `conflicts` line, and no component has to offer it.
 - An unknown license in an alternative that isn't needed is reported, but the candidate still works.
   We guess no further at remarks in an expression.
 - An unknown field, a repeated entry or a name that isn't declared is refused with its file and line.
@@ -55,3 +67,5 @@ None.
   the plan's other changes made.
 - A component that a plan leaves with no chain of any kind is no longer in the product, so its
   alternatives and unknown licenses don't count in what the plan promises.
+- A plan's promise follows the preferences, so it's what the edited list gets with the same `--prefer`
+  options.
