@@ -34,8 +34,13 @@ pub spec fn are_mentioned(licenses: [License], offer: Expression) -> Bool {
   every license in licenses { offer.mentions(license) }
 }
 
-// Looks for the first alternative that has no barred license.
-pub fn avoid(offer: Expression, is_barred: pure fn(Str) -> Bool) -> Attempt {
+// Looks for an alternative that has no barred license. Each OR takes the earliest preferred license
+// that it offers by itself, or else the first alternative that's written.
+pub fn avoid(
+  offer: Expression,
+  is_barred: pure fn(Str) -> Bool,
+  preferred: [License] = [],
+) -> Attempt {
   claim if result is :possible(taken) {
     suffice(taken, offer) and every license in taken { not is_barred(license) }
   }
@@ -56,18 +61,23 @@ pub fn avoid(offer: Expression, is_barred: pure fn(Str) -> Bool) -> Attempt {
       :possible([license])
     }
     :one_of(parts) => {
+      var best: List<License>? = none
       for at, part in parts {
         invariant every license in obstacles { is_barred(license) }
         invariant are_mentioned(obstacles, offer)
         invariant every tried in parts[..at] { are_unavoidable(obstacles, tried) }
 
-        match avoid(part, is_barred) {
-          :possible(taken) => return :possible(taken)
+        match avoid(part, is_barred, preferred) {
+          :possible(taken) => {
+            place = rank(taken, preferred)
+            if place == 0 { return :possible(taken) }  // With no preferences, that's the first one.
+            if best is not some(leader) or place < rank(leader, preferred) { best = taken }
+          }
           :impossible(more) => obstacles.append(more)
         }
       }
 
-      :impossible(obstacles)
+      if take best is some(taken) { :possible(taken) } else { :impossible(obstacles) }
     }
     :all_of(parts) => {
       var taken = List<License>(), is_possible = true
@@ -81,7 +91,7 @@ pub fn avoid(offer: Expression, is_barred: pure fn(Str) -> Bool) -> Attempt {
           are_unavoidable(obstacles, offer)
         }
 
-        match avoid(part, is_barred) {
+        match avoid(part, is_barred, preferred) {
           :possible(more) => taken.append(more)
           :impossible(more) => {
             is_possible = false
@@ -93,6 +103,13 @@ pub fn avoid(offer: Expression, is_barred: pure fn(Str) -> Bool) -> Attempt {
       if is_possible { :possible(taken) } else { :impossible(obstacles) }
     }
   }
+}
+
+// The lower, the better. Anything but a preferred license by itself ties for last. That includes
+// whatever comes from an AND, which has a license for each of its parts, even if they're the same.
+fn rank(taken: [License], preferred: [License]) -> Size {
+  [only] = taken else return preferred.size
+  preferred.find_where(each => each.equals_no_case_ascii(only)) else preferred.size
 }
 
 // Licenses that are enough for an expression include one of any that are unavoidable.
