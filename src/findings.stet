@@ -8,18 +8,23 @@ import ./verdicts { Verdict, is_verdict_on }
 // Only a candidate that works has duties.
 pub data Finding { candidate: License, verdict: Verdict, duties: Duties }
 
-pub fn assess(routes: Routes, policy: Policy, candidate: Str) -> Finding {
+pub fn assess(routes: Routes, policy: Policy, preferred: [License], candidate: Str) -> Finding {
   claim result.candidate == candidate
-  claim is_right(routes, policy, result) and can_be_met(policy, result)
+  claim is_right(routes, policy, preferred, result) and can_be_met(policy, result)
 
-  verdict = verdicts.judge(routes, policy, candidate)
+  verdict = verdicts.judge(routes, policy, preferred, candidate)
   owed = if verdict is :works(choices) { duties.gather(routes, policy, choices) } else { Duties() }
   Finding { candidate, verdict, duties: owed }
 }
 
 // The verdict is the one on this candidate, and the duties are those of the choices that it made.
-pub spec fn is_right(routes: Routes, policy: Policy, finding: Finding) -> Bool {
-  is_verdict_on(routes, policy, finding.candidate, finding.verdict)
+pub spec fn is_right(
+  routes: Routes,
+  policy: Policy,
+  preferred: [License],
+  finding: Finding,
+) -> Bool {
+  is_verdict_on(routes, policy, preferred, finding.candidate, finding.verdict)
     and if finding.verdict is :works(choices) {
       are_duties_of(routes, policy, choices, finding.duties)
     } else {

@@ -1,10 +1,10 @@
-// license-check [--unblock] COMPONENTS TABLE CANDIDATE...
+// license-check [--unblock] [--prefer LICENSE]... COMPONENTS TABLE CANDIDATE...
 import cli
 import io
 import system
 import ./entries { Mistake }
 import ./expression { License }
-import ./policy
+import ./policy { Policy }
 import ./product
 import ./report { Report }
 import ./routes { Routes }
@@ -19,30 +19,48 @@ table Exit    | code: u8 {
 // Says which candidate licenses a product can be released under, and what blocks the others.
 // With --unblock, it plans which of the product's own inclusions to link or drop. A plan has no
 // needless change, but it needn't be the shortest possible.
+// With --prefer, each OR that offers that license by itself takes it, unless it would clash. If it
+// offers several, the earliest on the command line wins.
 // Exits with 0 if at least one works, 1 if none does, and 2 for a mistake in the input.
 data Options {
   components: cli.File,     // the product's components, their licenses and how each is included
   lawyers_table: cli.File,  // the lawyer's table of obligations and conflicts
   candidates: Candidates,   // a license that you'd like to release the product under
   unblock: Bool,            // add a plan for each blocked candidate, and what it would get then
+  prefer: List<Text>,       // a license to take instead of the first one written (may be repeated)
 }
 
 type Candidates = List<Text> where it.size > 0
 
 Options is cli.Cli {
-  components as "COMPONENTS", lawyers_table as "TABLE", candidates as "CANDIDATE"
+  components as "COMPONENTS",
+  lawyers_table as "TABLE",
+  candidates as "CANDIDATE",
+  prefer as "--prefer LICENSE"
 }
 
 data BadInput { message: Text }
 
-fn parse_candidate(text: Str) -> License {
+// `role` is what a message calls the argument.
+fn parse_argument(role: Str, text: Str) -> License {
   if text.chars.any(c => c.is_unsafe_to_print()) {
-    fail BadInput { message: "a candidate has a control character" }
+    fail BadInput { message: "a {role} has a control character" }
   }
 
   expression.parse_license(text) catch e {
-    fail BadInput { message: "candidate '{text}': {e.message}" }
+    fail BadInput { message: "{role} '{text}': {e.message}" }
   }
+}
+
+fn parse_candidate(text: Str) -> License { parse_argument("candidate", text) }
+
+fn parse_preferred(text: Str, lawyers_table: Policy) -> License {
+  license = parse_argument("preferred license", text)
+  if lawyers_table.terms(license) is none {
+    fail BadInput { message: "preferred license '{text}' is unknown: the table doesn't have it" }
+  }
+
+  license
 }
 
 fn load<T: Owned>(file: cli.File, parse: fn(Str) -> T fails Mistake) -> T {
@@ -68,7 +86,8 @@ fn check(options: Options) -> Report {
   candidates = options.candidates.map(text => parse_candidate(text))
   components = load(options.components, text => product.parse(text))
   lawyers_table = load(options.lawyers_table, text => policy.parse(text))
-  Report(Routes(components), lawyers_table, candidates, wants_plans: options.unblock)
+  preferred = options.prefer.map(text => parse_preferred(text, lawyers_table))
+  Report(Routes(components), lawyers_table, preferred, candidates, wants_plans: options.unblock)
 }
 
 fn complain(exit: Exit, message: Str) -> u8 {

@@ -556,3 +556,131 @@ test "a plan can leave a shared component just one alternative" with scenarios {
     }
   })
 }
+
+// ## Preferences
+
+// The table is the example's, with one more license.
+fn with_parts(parts: Str, scene: fn()) {
+  with_example(() => {
+    write_file("parts", parts)
+    write_file("table", concat([lawyers_table, "\nlicense Zlib\n  imposes: nothing\n"]))
+    scene()
+  })
+}
+
+const mixed_parts = """
+  product lantern
+    linked: parser, timer
+    copied: hash
+  component parser
+    license: MIT OR Apache-2.0
+  component timer
+    license: Apache-2.0 OR MIT
+  component hash
+    license: Apache-2.0 OR Zlib OR MIT
+  """
+
+test "a preferred license is taken for each candidate" with scenarios {
+  with_parts(mixed_parts, () => {
+    expect run_command("--prefer MIT parts table MIT GPL-3.0-only") == CommandResult {
+      stdout: """
+        Candidate licenses for lantern:
+          MIT           works
+          GPL-3.0-only  works
+
+        MIT works.
+          Take these alternatives:
+            parser under MIT
+            timer under MIT
+            hash under MIT
+          Meet these obligations:
+            keep-notice: ship the copyright and license notices
+              from parser, timer, hash
+
+        GPL-3.0-only works.
+          Take these alternatives:
+            parser under MIT
+            timer under MIT
+            hash under MIT
+          Meet these obligations:
+            keep-notice: ship the copyright and license notices
+              from parser, timer, hash
+
+        """,
+    }
+  })
+}
+
+test "a plan's promise follows the preferences" with scenarios {
+  parts = """
+    product lantern
+      copied: storage
+      linked: glyphs, timer
+    component storage
+      license: Apache-2.0 OR MIT
+      copied: runtime
+    component runtime
+      license: GPL-2.0-only WITH Classpath-exception-2.0
+    component glyphs
+      license: GPL-3.0-only
+    component timer
+      license: Apache-2.0 OR Zlib
+    """
+  with_parts(parts, () => {
+    expect run_command("--unblock --prefer MIT parts table MIT") == CommandResult {
+      exit_code: 1,
+      stdout: """
+        Candidate licenses for lantern:
+          MIT  blocked
+
+        MIT is blocked by 2 components:
+          runtime, under GPL-2.0-only WITH Classpath-exception-2.0
+            GPL-2.0-only WITH Classpath-exception-2.0 imposes gpl2-copyleft-if-copied: release the work that it's copied into under GPL version 2
+              lantern -copied-> storage -copied-> runtime
+          glyphs, under GPL-3.0-only
+            GPL-3.0-only imposes gpl3-copyleft: release the whole work under GPL version 3
+              lantern -linked-> glyphs
+
+        To unblock MIT, make 2 changes:
+          change lantern -copied-> storage to linked
+            because of runtime
+          drop lantern -linked-> glyphs
+            because of glyphs
+          No longer in the product: glyphs
+
+        With these changes, MIT would work.
+          Take these alternatives:
+            storage under MIT
+            timer under Apache-2.0
+          Meet these obligations:
+            keep-notice: ship the copyright and license notices
+              from storage, runtime, timer
+            patent-terms: accept the patent termination clause
+              from timer
+
+        """,
+    }
+  })
+}
+
+test "a preference has to be a single license that the table has" with scenarios {
+  with_parts(mixed_parts, () => {
+    expect run_command("--prefer MIT --prefer MTI parts table MIT")
+      == refused("preferred license 'MTI' is unknown: the table doesn't have it")
+    expect run_command("--prefer 'MIT WITH x' parts table MIT")
+      == refused("preferred license 'MIT WITH x' is unknown: the table doesn't have it")
+    expect run_command("--prefer 'MIT OR Zlib' parts table MIT")
+      == refused("preferred license 'MIT OR Zlib': expected a single license, with no AND or OR")
+    expect run_command("--prefer '' parts table MIT")
+      == refused("preferred license '': a license is missing")
+    expect run_command("--prefer 'MIT\u{1b}' parts table MIT")
+      == refused("a preferred license has a control character")
+  })
+}
+
+test "the help describes preferences" with scenarios {
+  with_example(() => {
+    help = run_command("--help").stdout
+    expect help.contains("--prefer LICENSE") and help.contains("earliest on the command line")
+  })
+}

@@ -1,4 +1,5 @@
 // Plans the changes to the product's own inclusions that unblock a candidate.
+import ./expression { License }
 import ./findings { Finding, can_be_met, is_right }
 import ./policy { Policy }
 import ./product { Id, Inclusion, Product, root }
@@ -23,9 +24,11 @@ pub data Plan {
 const any_kind = Passage { copied: true, linked: true, build_only: true }
 
 // Returns none unless the candidate is blocked.
-pub fn make(declared: Product, policy: Policy, finding: Finding) -> Plan? {
+pub fn make(declared: Product, policy: Policy, preferred: [License], finding: Finding) -> Plan? {
   claim (result is not none) == (finding.verdict is :blocked(_))
-  claim if result is some(plan) { is_plan_for(declared, policy, finding.candidate, plan) }
+  claim if result is some(plan) {
+    is_plan_for(declared, policy, preferred, finding.candidate, plan)
+  }
 
   if finding.verdict is not :blocked(_) { return none }
   terms = policy.terms(finding.candidate) else panic("an unknown candidate isn't blocked")
@@ -38,12 +41,14 @@ pub fn make(declared: Product, policy: Policy, finding: Finding) -> Plan? {
   own = own_after(steps)
   (revised, gone) = revise(declared, own)
   after = Routes(revised)
-  promise = findings.assess(after, policy, finding.candidate)
+  promise = findings.assess(after, policy, preferred, finding.candidate)
 
   // The revised product is a part of the one that the steps leave, so nothing blocks it either.
   prove case.has_part(own, after.product)
   prove every id: Id { not blocks(after.product, policy, conflicts, id) }
-  proof verdicts.is_blocked_only_by_a_blocker(after, policy, finding.candidate, promise.verdict)
+  proof verdicts.is_blocked_only_by_a_blocker(
+    after, policy, preferred, finding.candidate, promise.verdict,
+  )
   Plan { changes, gone, promise }
 }
 
@@ -166,7 +171,13 @@ fn Step.outcome(self) -> Inclusion? {
 
 // ## What a plan promises
 
-pub spec fn is_plan_for(declared: Product, policy: Policy, candidate: Str, plan: Plan) -> Bool {
+pub spec fn is_plan_for(
+  declared: Product,
+  policy: Policy,
+  preferred: [License],
+  candidate: Str,
+  plan: Plan,
+) -> Bool {
   terms = policy.terms(candidate) else return false
   conflicts = terms.conflicts else return false
   case = Case { declared, policy, conflicts }
@@ -174,7 +185,9 @@ pub spec fn is_plan_for(declared: Product, policy: Policy, candidate: Str, plan:
     are_steps_of(declared, steps)
       and (every at in 0..steps.size { is_needed(case, steps, at) })
       and are_changes_of(case, steps, plan.changes)
-      and any after: Routes { keeps_promise(case, steps, plan.gone, after, plan.promise) }
+      and any after: Routes {
+        keeps_promise(case, preferred, steps, plan.gone, after, plan.promise)
+      }
   }
 }
 
@@ -230,13 +243,14 @@ spec fn is_explained(case: Case, steps: [Step], change: Change) -> Bool {
 // The promise is the finding on the product after the steps, and nothing blocks that product.
 spec fn keeps_promise(
   case: Case,
+  preferred: [License],
   steps: [Step],
   gone: [Id],
   after: Routes,
   promise: Finding,
 ) -> Bool {
   is_revision(case.declared, left_by(steps), gone, after.product)
-    and is_right(after, case.policy, promise)
+    and is_right(after, case.policy, preferred, promise)
     and can_be_met(case.policy, promise)
     and promise.verdict is :works(_) | :undecided(_)
 }

@@ -32,7 +32,7 @@ fn routes_of(own: Str, components: [Str]) -> Routes {
 
 fn plan_for(routes: Routes, candidate: Str = "Open") -> Plan? {
   parsed = policy.parse(lawyers_table)
-  make(routes.product, parsed, findings.assess(routes, parsed, candidate))
+  make(routes.product, parsed, [], findings.assess(routes, parsed, [], candidate))
 }
 
 fn changes(own: Str, components: [Str]) -> List<Text> {

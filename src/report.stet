@@ -12,36 +12,39 @@ import ./verdicts { Blocker, Choice }
 pub type Report {
   pub readonly routes: Routes,
   pub readonly policy: Policy,
+  pub readonly preferred: List<License>,
   pub readonly findings: List<Finding>,
   pub readonly plans: List<Plan?>,  // There's a place for each finding.
 }
-  claim every finding in @findings { is_right(@routes, @policy, finding) }
+  claim every finding in @findings { is_right(@routes, @policy, @preferred, finding) }
   // Whoever meets the obligations that are listed never has to break their own license.
   claim every finding in @findings { can_be_met(@policy, finding) }
   claim @plans.size == @findings.size and every at, finding in @findings {
     if @plans[at] is some(plan) {
-      is_plan_for(@routes.product, @policy, finding.candidate, plan)
+      is_plan_for(@routes.product, @policy, @preferred, finding.candidate, plan)
     }
   }
 
 pub fn Report.new(
   take routes: Routes,
   take policy: Policy,
+  preferred: [License],
   candidates: [License],
   wants_plans: Bool = false,
 ) -> Report {
   claim identical(result.routes, old routes) and identical(result.policy, old policy)
+  claim result.preferred == preferred
   claim result.findings.map(finding => finding.candidate) == candidates
   claim result.has_plans(wants_plans)
 
-  findings = candidates.map(candidate => assess(routes, policy, candidate))
+  findings = candidates.map(candidate => assess(routes, policy, preferred, candidate))
   made = findings.map(finding => if wants_plans {
-    plans.make(routes.product, policy, finding)
+    plans.make(routes.product, policy, preferred, finding)
   } else {
     none
   })
 
-  Report { routes, policy, findings, plans: made }
+  Report { routes, policy, preferred, findings, plans: made }
 }
 
 // If plans are wanted, exactly the blocked candidates have one. Otherwise none has.

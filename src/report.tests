@@ -321,6 +321,7 @@ fn World.report(self, wants_plans: Bool = false) -> Report {
   Report(
     Routes(product.parse(@component_list())),
     policy.parse(@lawyers_table()),
+    [],
     @candidates.map(name => expression.parse_license(name)),
     wants_plans,
   )

@@ -19,16 +19,21 @@ pub data Blocker { component: Id, clashes: List<Clash> }
 // A license imposes an obligation that conflicts with the candidate, and a chain carries it up.
 pub data Clash { license: License, obligation: Obligation, chain: List<Inclusion> }
 
-pub fn judge(routes: Routes, policy: Policy, candidate: Str) -> Verdict {
-  claim is_verdict_on(routes, policy, candidate, result)
+pub fn judge(routes: Routes, policy: Policy, preferred: [License], candidate: Str) -> Verdict {
+  claim is_verdict_on(routes, policy, preferred, candidate, result)
 
   terms = policy.terms(candidate) else return :unassessed
   conflicts = terms.conflicts else return :unassessed
-  Question { routes, policy, conflicts }.answer()
+  Question { routes, policy, conflicts, preferred }.answer()
 }
 
 // Can the product be released under a license that conflicts with these obligations?
-type Question { routes: read Routes, policy: read Policy, conflicts: read Set<Text> }
+type Question {
+  routes: read Routes,
+  policy: read Policy,
+  conflicts: read Set<Text>,
+  preferred: [License],
+}
 
 // How one component answers the question.
 type Ruling = fits(taken: List<License>) | needs_unknown | blocks(List<Clash>)
@@ -76,10 +81,15 @@ fn Question.rule_on(self, id: Id, offer: Expression) -> Ruling {
     return :blocks(@explain(id, Set.of(obstacles).keys()))
   }
 
-  match avoid(offer, license => @policy.terms(license) is none or @has_clash(id, license)) {
+  match avoid(offer, license => @is_barred(id, license), @preferred) {
     :possible(taken) => :fits(taken)
     :impossible(_) => :needs_unknown
   }
+}
+
+// Such a license is never taken, even if it's preferred.
+fn Question.is_barred(self, id: Id, license: Str) -> Bool {
+  @policy.terms(license) is none or @has_clash(id, license)
 }
 
 fn Question.has_clash(self, id: Id, license: Str) -> Bool {
@@ -123,11 +133,12 @@ fn Question.explain(self, id: Id, obstacles: [License]) -> List<Clash> {
 pub spec fn is_verdict_on(
   routes: Routes,
   policy: Policy,
+  preferred: [License],
   candidate: Str,
   verdict: Verdict,
 ) -> Bool {
   if policy.terms(candidate) is some(terms) and terms.conflicts is some(conflicts) {
-    Question { routes, policy, conflicts }.is_answered_by(verdict)
+    Question { routes, policy, conflicts, preferred }.is_answered_by(verdict)
   } else {
     verdict is :unassessed
   }
@@ -245,10 +256,11 @@ spec fn Question.is_in_doubt(self, id: Int) -> Bool {
 pub proof fn is_blocked_only_by_a_blocker(
   routes: Routes,
   policy: Policy,
+  preferred: [License],
   candidate: Str,
   verdict: Verdict,
 ) {
-  require is_verdict_on(routes, policy, candidate, verdict)
+  require is_verdict_on(routes, policy, preferred, candidate, verdict)
   claim if policy.terms(candidate) is some(terms) and terms.conflicts is some(conflicts) {
     (verdict is :works(_) | :undecided(_))
       or any id: Id { blocks(routes.product, policy, conflicts, id) }

@@ -28,7 +28,7 @@ fn verdict(outer: Str, inner: Str, offer: Str, candidate: Str = "Open") -> Verdi
     component inner
       license: {offer}
     """)
-  judge(Routes(components), policy.parse(lawyers_table), candidate)
+  judge(Routes(components), policy.parse(lawyers_table), [], candidate)
 }
 
 test "how each component is included decides how far an obligation is carried" {
