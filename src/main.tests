@@ -684,3 +684,148 @@ test "the help describes preferences" with scenarios {
     expect help.contains("--prefer LICENSE") and help.contains("earliest on the command line")
   })
 }
+
+test "the earliest preference wins, and naming one twice does no harm" with scenarios {
+  with_parts(mixed_parts, () => {
+    expect run_command("--prefer Zlib --prefer Apache-2.0 --prefer Zlib parts table MIT")
+      == CommandResult {
+        stdout: """
+          Candidate licenses for lantern:
+            MIT  works
+
+          MIT works.
+            Take these alternatives:
+              parser under Apache-2.0
+              timer under Apache-2.0
+              hash under Zlib
+            Meet these obligations:
+              keep-notice: ship the copyright and license notices
+                from parser, timer
+              patent-terms: accept the patent termination clause
+                from parser, timer
+
+          """,
+      }
+  })
+}
+
+test "a preference applies to each OR that offers it by itself" with scenarios {
+  parts = """
+    product lantern
+      linked: idents, nested, bundle, twice
+    component idents
+      license: (Apache-2.0 OR MIT) AND Zlib
+    component nested
+      license: Apache-2.0 OR (Zlib OR Mit)
+    component bundle
+      license: Apache-2.0 OR (MIT AND Zlib)
+    component twice
+      license: (Apache-2.0 OR MIT) AND (Zlib OR MIT)
+    """
+  with_parts(parts, () => {
+    expect run_command("--prefer mit parts table Apache-2.0") == CommandResult {
+      stdout: """
+        Candidate licenses for lantern:
+          Apache-2.0  works
+
+        Apache-2.0 works.
+          Take these alternatives:
+            idents under MIT AND Zlib
+            nested under Mit
+            bundle under Apache-2.0
+            twice under MIT
+          Meet these obligations:
+            keep-notice: ship the copyright and license notices
+              from idents, nested, bundle, twice
+            patent-terms: accept the patent termination clause
+              from bundle
+
+        """,
+    }
+  })
+}
+
+const copyleft_parts = """
+  product lantern
+    linked: runtime, glyphs
+  component runtime
+    license: MIT OR GPL-2.0-only WITH Classpath-exception-2.0
+  component glyphs
+    license: MIT OR GPL-2.0-only
+  """
+
+test "a license with an exception isn't the license that's preferred" with scenarios {
+  with_parts(copyleft_parts, () => {
+    expect run_command("--prefer GPL-2.0-only parts table GPL-2.0-only") == CommandResult {
+      stdout: """
+        Candidate licenses for lantern:
+          GPL-2.0-only  works
+
+        GPL-2.0-only works.
+          Take these alternatives:
+            runtime under MIT
+            glyphs under GPL-2.0-only
+          Meet these obligations:
+            keep-notice: ship the copyright and license notices
+              from runtime, glyphs
+            gpl2-copyleft: release the whole work under GPL version 2
+              from glyphs
+
+        """,
+    }
+  })
+}
+
+test "a preferred license may have an exception, or be offered by no component" with scenarios {
+  with_parts(copyleft_parts, () => {
+    expect run_command(
+      "--prefer GPL-3.0-only --prefer 'GPL-2.0-only WITH Classpath-exception-2.0' parts table GPL-2.0-only"
+    )
+      == CommandResult {
+        stdout: """
+          Candidate licenses for lantern:
+            GPL-2.0-only  works
+
+          GPL-2.0-only works.
+            Take these alternatives:
+              runtime under GPL-2.0-only WITH Classpath-exception-2.0
+              glyphs under MIT
+            Meet these obligations:
+              keep-notice: ship the copyright and license notices
+                from runtime, glyphs
+
+          """,
+      }
+  })
+}
+
+test "a preferred license that would clash is passed over, for just that candidate" with scenarios {
+  with_parts(mixed_parts, () => {
+    printed = run_command("--prefer Apache-2.0 --prefer Zlib parts table GPL-2.0-only MIT").stdout
+    expect printed.contains("""
+      GPL-2.0-only works.
+        Take these alternatives:
+          parser under MIT
+          timer under MIT
+          hash under Zlib
+      """)
+    expect printed.contains("""
+      MIT works.
+        Take these alternatives:
+          parser under Apache-2.0
+          timer under Apache-2.0
+          hash under Apache-2.0
+      """)
+  })
+}
+
+test "a preference is read as a candidate is" with scenarios {
+  spelling = each(
+    "gpl-2.0-only with classpath-exception-2.0",
+    " (GPL-2.0-only\u{a0}WITH  Classpath-exception-2.0)",
+  )
+  with_parts(copyleft_parts, () => {
+    expect run_command("parts table MIT --prefer '{spelling}'").stdout
+      .contains("    runtime under GPL-2.0-only WITH Classpath-exception-2.0\n")
+  })
+}
