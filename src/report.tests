@@ -11,7 +11,16 @@ const known_licenses = ["A", "B", "CC D-1.0", "A WITH X", "B OR LATER"]
 const unknown_licenses = ["U", "A+", "B WITH X", "A OR ANY NEWER VERSION", "B AND UP WITH X"]
 
 // An expression's text, and each set of licenses that satisfies it.
-data Offer { text: Text, alternatives: List<List<Text>>, is_bare_choice: Bool = false }
+data Offer {
+  text: Text,
+  alternatives: List<List<Text>>,
+  is_bare_choice: Bool = false,
+  shape: Shape = :single,
+}
+
+// A run of ORs is one list of options, however it's parenthesized.
+type Shape = single | factors(List<Offer>) | options(List<Offer>)
+
 data Edge { parent: Text, kind: Text, child: Text }
 
 data World {
@@ -22,6 +31,7 @@ data World {
   conflicts: Map<Text, List<Text>> = Map(),  // A license with no 'conflicts' line isn't here.
   headings: List<Text> = [],                 // The table's licenses, as it spells them.
   candidates: List<Text> = [],
+  preferred: List<Text> = [],
 }
 
 fn pick(edit rng: random.Rng, words: [Str]) -> Text { words[rng.below(words.size)] }
@@ -49,7 +59,13 @@ fn as_reported(name: Str) -> Text {
   name.words().map(word => if word.upper_ascii() == "WITH" { "WITH" } else { word }).join(" ")
 }
 
-fn Offer.in_parentheses(self) -> Offer { Offer { text: "({@text})", alternatives: @alternatives } }
+fn Offer.in_parentheses(self) -> Offer {
+  Offer { ..self, text: "({@text})", is_bare_choice: false }
+}
+
+fn Offer.as_options(self) -> List<Offer> {
+  if @shape is :options(options) { options } else { [self] }
+}
 
 // An OR only needs parentheses inside an AND.
 fn Offer.as_factor(self) -> Text {
@@ -85,15 +101,19 @@ fn random_pair(edit rng: random.Rng, depth: Int) -> Offer {
       text: "{left.text} {in_any_case(edit rng, "OR")} {right.text}",
       alternatives: left.alternatives + right.alternatives,
       is_bare_choice: true,
+      shape: :options(left.as_options() + right.as_options()),
     }
   }
 
   Offer {
     text: "{left.as_factor()} {in_any_case(edit rng, "AND")} {right.as_factor()}",
-    alternatives: left.alternatives.flat_map(
-      first => right.alternatives.map(second => first + second)
-    ),
+    alternatives: combined(left.alternatives, right.alternatives),
+    shape: :factors([left, right]),
   }
+}
+
+fn combined(left: [List<Text>], right: [List<Text>]) -> List<List<Text>> {
+  left.flat_map(first => right.map(second => first + second))
 }
 
 fn random_world(seed: u64) -> World {
@@ -199,8 +219,26 @@ fn World.blockers(self, candidate: Str) -> List<Text> {
   @offers.keys().filter(name => @ways_out(candidate, name).is_empty())
 }
 
+// Lists the alternatives as if the owners had moved their preferred licenses to the front of each
+// OR.
+fn Offer.reordered(self, preferred: [Text]) -> List<List<Text>> {
+  match @shape {
+    :single => @alternatives
+    :factors(pair) => combined(pair[0].reordered(preferred), pair[1].reordered(preferred))
+    :options(options) => {
+      moved = preferred.flat_map(name => options.filter(option => {
+        option.shape is :single and option.alternatives[0][0].upper_ascii() == name.upper_ascii()
+      }))
+
+      (moved + options).flat_map(option => option.reordered(preferred))
+    }
+  }
+}
+
 fn World.first_safe_way(self, candidate: Str, component: Str) -> List<Text>? {
-  @ways_out(candidate, component).first_where(way => way.all(license => @is_known(license)))
+  ways_out = @ways_out(candidate, component)
+  @offers[component].reordered(@preferred)
+    .first_where(way => ways_out.has(way) and way.all(license => @is_known(license)))
 }
 
 fn World.expect_chain(self, line: Str, obligation: Str, component: Str) {
@@ -321,7 +359,7 @@ fn World.report(self, wants_plans: Bool = false) -> Report {
   Report(
     Routes(product.parse(@component_list())),
     policy.parse(@lawyers_table()),
-    [],
+    @preferred.map(name => expression.parse_license(name)),
     @candidates.map(name => expression.parse_license(name)),
     wants_plans,
   )
@@ -487,4 +525,50 @@ test "the random worlds reach each part of a plan often" {
   parts = ["1 change:", "3 changes:", "to linked", "No longer", "would work", "would be undecided"]
   for part in parts { expect printed.count(part) > 20 }
   for kind in kinds { expect printed.count("drop app -{kind}->") > 20 }
+}
+
+// ## Preferences
+
+// Up to four licenses are preferred, in any case and with repeats.
+fn World.with_preferences(self, seed: u64) -> World {
+  var world = self, rng = random.new(seed +% 1)
+  for _ in 0..=rng.below(4) {
+    name = pick(edit rng, known_licenses)
+    world.preferred.push(in_any_case(edit rng, name))
+  }
+
+  world
+}
+
+test "the report and the plans agree with the model, whatever is preferred" (seed: u64) {
+  _ = expect_plans(random_world_to_unblock(seed).with_preferences(seed))
+}
+
+// Returns the report, less the alternatives to take and the obligations to meet.
+fn without_terms(printed: Str) -> Text {
+  var kept = List<Text>(), is_in_terms = false
+  for line in printed.lines() {
+    is_in_terms = line is "  Take these alternatives:" | "  Meet these obligations:"
+      or (is_in_terms and not line.is_empty())
+    if not is_in_terms { kept.push(line) }
+  }
+
+  kept.join("\n")
+}
+
+test "preferences often change the terms, but nothing else" {
+  var changed_reports = 0, changed_promises = 0
+  for seed in 0..300 {
+    world = random_world_to_unblock(u64(seed))
+    before = world.report(wants_plans: true).written()
+    after = expect_plans(world.with_preferences(u64(seed)))
+    expect without_terms(after) == without_terms(before)
+
+    paragraphs = before.split_text("\n\n").list()
+    changed = after.split_text("\n\n").filter(paragraph => not paragraphs.has(paragraph))
+    changed_promises += changed.count(paragraph => paragraph.starts_with("With these changes"))
+    changed_reports += changed.count(paragraph => paragraph.contains(" works.\n"))
+  }
+
+  expect changed_reports > 20 and changed_promises > 20
 }
