@@ -73,3 +73,22 @@ grep -qx 'To unblock Closed, make 300 changes:' out
 [ "$(grep -c '^    because of own[0-9]*$' out)" -eq 300 ]
 grep -qx 'With these changes, Closed would work.' out
 [ "$(grep -c '^    core[0-9]* under Weak$' out)" -eq 19700 ]
+
+# A preference reaches every rung of the ladder.
+timeout 60 "$PROGRAM" --prefer Open ladder table Shared > out
+[ "$(grep -c '^    a[0-9]* under Open$' out)" -eq 50000 ]
+grep -qx '      from foot' out
+
+# It reaches each of 100,000 ORs, and the end of a long run that is nested as deeply as is allowed.
+awk 'BEGIN {
+  printf "product app\n  linked: wide, deep\ncomponent wide\n  license: "
+  for (i = 0; i < 100000; i++) printf "(Shared OR Open) AND "
+  printf "Weak\ncomponent deep\n  license: "
+  for (i = 0; i < 999; i++) printf "Shared OR ("
+  for (i = 0; i < 100000; i++) printf "Weak OR "
+  printf "Open"
+  for (i = 0; i < 999; i++) printf ")"
+}' > runs
+timeout 60 "$PROGRAM" --prefer Closed --prefer Open --prefer Weak runs table Shared > out
+grep -qx '    wide under Open AND Weak' out
+grep -qx '    deep under Open' out
