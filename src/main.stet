@@ -27,7 +27,7 @@ data Options {
   lawyers_table: cli.File,  // the lawyer's table of obligations and conflicts
   candidates: Candidates,   // a license that you'd like to release the product under
   unblock: Bool,            // add a plan for each blocked candidate, and what it would get then
-  prefer: List<Text>,       // a license to take instead of the first one written (may be repeated)
+  prefer: List<Text>,       // a license to take instead of the first one written
 }
 
 type Candidates = List<Text> where it.size > 0
