@@ -34,6 +34,20 @@ pub spec fn are_mentioned(licenses: [License], offer: Expression) -> Bool {
   every license in licenses { offer.mentions(license) }
 }
 
+// These are the licenses of one alternative, with none added or left out: they come from one part
+// of each OR, and from every part of each AND.
+pub spec fn is_alternative(taken: [License], offer: Expression) -> Bool {
+  match offer {
+    :license(license) => taken is [only] and only == license
+    :all_of(parts) => any pieces: List<List<License>> {
+      pieces.size == parts.size
+        and taken == pieces.flat_map(piece => piece)
+        and every at, part in parts { is_alternative(pieces[at], part) }
+    }
+    :one_of(parts) => any part in parts { is_alternative(taken, part) }
+  }
+}
+
 // Looks for an alternative that has no barred license. Each OR takes the earliest preferred license
 // that it offers by itself, or else the first alternative that's written.
 pub fn avoid(
@@ -45,6 +59,7 @@ pub fn avoid(
     suffice(taken, offer) and every license in taken { not is_barred(license) }
   }
 
+  claim if result is :possible(taken) { is_alternative(taken, offer) }
   claim if result is :impossible(obstacles) {
     are_unavoidable(obstacles, offer) and every license in obstacles { is_barred(license) }
   }
@@ -65,7 +80,14 @@ pub fn avoid(
       for at, part in parts {
         invariant every license in obstacles { is_barred(license) }
         invariant are_mentioned(obstacles, offer)
-        invariant every tried in parts[..at] { are_unavoidable(obstacles, tried) }
+        invariant if best is some(taken) {
+          suffice(taken, offer)
+            and are_mentioned(taken, offer)
+            and is_alternative(taken, offer)
+            and every license in taken { not is_barred(license) }
+        } else {
+          every tried in parts[..at] { are_unavoidable(obstacles, tried) }
+        }
 
         match avoid(part, is_barred, preferred) {
           :possible(taken) => {
@@ -81,18 +103,26 @@ pub fn avoid(
     }
     :all_of(parts) => {
       var taken = List<License>(), is_possible = true
+      spec var pieces = List<List<License>>()
       for at, part in parts {
         invariant every license in obstacles { is_barred(license) }
         invariant every license in taken { not is_barred(license) }
+        invariant every piece in pieces { piece.size <= Size.max_items() }
         invariant are_mentioned(obstacles, offer) and are_mentioned(taken, offer)
         invariant if is_possible {
-          every tried in parts[..at] { suffice(taken, tried) }
+          pieces.size == at
+            and taken == pieces.flat_map(piece => piece)
+            and (every done, tried in parts[..at] { is_alternative(pieces[done], tried) })
+            and every tried in parts[..at] { suffice(taken, tried) }
         } else {
           are_unavoidable(obstacles, offer)
         }
 
         match avoid(part, is_barred, preferred) {
-          :possible(more) => taken.append(more)
+          :possible(more) => {
+            spec pieces.push(more)
+            taken.append(more)
+          }
           :impossible(more) => {
             is_possible = false
             obstacles.append(more)

@@ -1,5 +1,5 @@
 // Decides whether a product can be released under a candidate license.
-import ./alternatives { are_mentioned, are_unavoidable, avoid, suffice }
+import ./alternatives { are_mentioned, are_unavoidable, avoid, is_alternative, suffice }
 import ./expression { Expression, License }
 import ./policy { Obligation, Policy }
 import ./product { Id, Inclusion, Product }
@@ -199,11 +199,13 @@ spec fn is_clear_in(
   }
 }
 
-// The chosen licenses are the component's own and are enough for it, and each is known and clear.
+// The chosen licenses are one of the component's own alternatives and are enough for it, and each
+// is known and clear.
 spec fn Question.is_safe(self, choice: Choice) -> Bool {
   @offer(choice.component) is some(offer)
     and are_mentioned(choice.taken, offer)
     and suffice(choice.taken, offer)
+    and is_alternative(choice.taken, offer)
     and every license in choice.taken {
       @policy.terms(license) is not none and @is_clear(choice.component, license)
     }
