@@ -1,6 +1,6 @@
 // Tries the alternatives that an expression offers. There can be exponentially many, so they're
 // never listed: one pass over the expression finds a good one, or shows that there's none.
-import ./expression { Expression, License }
+import ./expression { Expression, License, is_same_license }
 
 pub type Attempt = possible(taken: List<License>) | impossible(obstacles: List<License>)
 
@@ -48,6 +48,50 @@ pub spec fn is_alternative(taken: [License], offer: Expression) -> Bool {
   }
 }
 
+// An OR offers this license by itself, however its run of ORs is parenthesized.
+spec fn offers_alone(offer: Expression, wanted: Str) -> Bool {
+  match offer {
+    :license(license) => license == wanted
+    :all_of(_) => false
+    :one_of(parts) => any part in parts { offers_alone(part, wanted) }
+  }
+}
+
+// If a preferred license is offered by itself and is usable, then it's all that is taken, or else
+// one that's preferred earlier is.
+spec fn heeds_at_top(
+  taken: [License],
+  offer: Expression,
+  usable: [License],
+  preferred: [License],
+) -> Bool {
+  every license in usable {
+    every place, wanted in preferred {
+      if offers_alone(offer, license) and is_same_license(wanted, license) {
+        taken is [only] and any earlier in 0..=place { is_same_license(preferred[earlier], only) }
+      }
+    }
+  }
+}
+
+// That holds at each OR that the alternative goes through, however deep.
+pub spec fn heeds(
+  taken: [License],
+  offer: Expression,
+  usable: [License],
+  preferred: [License],
+) -> Bool {
+  heeds_at_top(taken, offer, usable, preferred) and match offer {
+    :license(license) => taken is [only] and only == license
+    :all_of(parts) => any pieces: List<List<License>> {
+      pieces.size == parts.size
+        and taken == pieces.flat_map(piece => piece)
+        and every at, part in parts { heeds(pieces[at], part, usable, preferred) }
+    }
+    :one_of(parts) => any part in parts { heeds(taken, part, usable, preferred) }
+  }
+}
+
 // Looks for an alternative that has no barred license. Each OR takes the earliest preferred license
 // that it offers by itself, or else the first alternative that's written.
 pub fn avoid(
@@ -60,6 +104,22 @@ pub fn avoid(
   }
 
   claim if result is :possible(taken) { is_alternative(taken, offer) }
+
+  // No OR passes over a preferred license that isn't barred, except for an earlier one.
+  claim if result is :possible(taken) {
+    every usable: List<License> {
+      if (every license in usable { not is_barred(license) }) {
+        heeds(taken, offer, usable, preferred)
+      }
+    }
+  }
+
+  claim if result is :impossible(_) {
+    every license: License {
+      if offers_alone(offer, license) { is_barred(license) }
+    }
+  }
+
   claim if result is :impossible(obstacles) {
     are_unavoidable(obstacles, offer) and every license in obstacles { is_barred(license) }
   }
@@ -89,6 +149,21 @@ pub fn avoid(
           every tried in parts[..at] { are_unavoidable(obstacles, tried) }
         }
 
+        invariant if best is some(taken) {
+          every usable: List<License> {
+            if (every license in usable { not is_barred(license) }) {
+              (any tried in parts { heeds(taken, tried, usable, preferred) })
+                and every tried in parts[..at] { heeds_at_top(taken, tried, usable, preferred) }
+            }
+          }
+        } else {
+          every tried in parts[..at] {
+            every license: License {
+              if offers_alone(tried, license) { is_barred(license) }
+            }
+          }
+        }
+
         match avoid(part, is_barred, preferred) {
           :possible(taken) => {
             place = rank(taken, preferred)
@@ -113,6 +188,13 @@ pub fn avoid(
           pieces.size == at
             and taken == pieces.flat_map(piece => piece)
             and (every done, tried in parts[..at] { is_alternative(pieces[done], tried) })
+            and (every done, tried in parts[..at] {
+              every usable: List<License> {
+                if (every license in usable { not is_barred(license) }) {
+                  heeds(pieces[done], tried, usable, preferred)
+                }
+              }
+            })
             and every tried in parts[..at] { suffice(taken, tried) }
         } else {
           are_unavoidable(obstacles, offer)

@@ -81,6 +81,15 @@ fn check(options: Options) -> Report {
       }
   }
 
+  // The preferences are those on the command line, in its order, and the table has each of them.
+  claim if succeeds {
+    result.preferred.size == options.prefer.size and every at, license in result.preferred {
+      parse_argument("preferred license", options.prefer[at]) returns named
+        and license == named
+        and result.policy.terms(license) is not none
+    }
+  }
+
   claim if succeeds { result.has_plans(options.unblock) }
 
   candidates = options.candidates.map(text => parse_candidate(text))
