@@ -74,7 +74,7 @@ spec fn heeds_at_top(
   }
 }
 
-// That holds at each OR that the alternative goes through, however deep.
+// The preferences are heeded at each OR that the alternative goes through, however deep.
 pub spec fn heeds(
   taken: [License],
   offer: Expression,
@@ -149,6 +149,7 @@ pub fn avoid(
           every tried in parts[..at] { are_unavoidable(obstacles, tried) }
         }
 
+        // No part so far offers a better license by itself.
         invariant if best is some(taken) {
           every usable: List<License> {
             if (every license in usable { not is_barred(license) }) {
@@ -178,7 +179,7 @@ pub fn avoid(
     }
     :all_of(parts) => {
       var taken = List<License>(), is_possible = true
-      spec var pieces = List<List<License>>()
+      spec var pieces = List<List<License>>()  // What was taken from each part.
       for at, part in parts {
         invariant every license in obstacles { is_barred(license) }
         invariant every license in taken { not is_barred(license) }
