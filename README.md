@@ -41,6 +41,26 @@ is taken for part of a license's name, and can hide a clash.
 It exits with 0 if at least one candidate works, 1 if none does, 2 for a mistake in the input, and 3
 if the report couldn't be written. A closed pipe, as with `| head`, ends it with 141.
 
+## Preferring a license
+
+Of the alternatives that work, the first that's written is taken. With `--prefer LICENSE`, each `OR`
+that offers that license takes it instead, and the obligations follow from that.
+
+    tmp/license-check --prefer Apache-2.0 example/components.txt example/table.txt GPL-3.0-only
+
+That takes `renderer`, which offers `MIT OR Apache-2.0`, under Apache-2.0.
+
+- The option may be repeated. Where an `OR` offers several, the earliest on the command line wins.
+- It applies to each `OR`, however deep, so `--prefer MIT` takes `(Apache-2.0 OR MIT) AND Zlib` under
+  `MIT AND Zlib`. Parentheses within a run of `OR`s make no difference.
+- The `OR` has to offer the license by itself. `Apache-2.0 OR (MIT AND Zlib)` doesn't offer MIT, and
+  `A WITH B` is a different license from `A`.
+- **A preferred license that would clash with a candidate is passed over** for that component, with no
+  remark. The next preferred one is taken, or else the first alternative that works. So preferences
+  never change a verdict, or the changes in a plan. They do apply to what a plan promises.
+- The value is a single license, in any ASCII case, and may have a `WITH`. One that the table doesn't
+  have is refused as unknown, with exit code 2. No component has to offer it.
+
 ## Unblocking a candidate
 
 With `--unblock`, each blocked candidate's section is followed by a plan, which only changes what the
@@ -76,8 +96,8 @@ cost several later ones.
 - `because of` names every component that would block if that change alone were undone.
 - `No longer in the product` names those that no chain would lead to. Delete them from the list when
   you make the changes.
-- The last paragraph is the section that the candidate would get then. An unknown license doesn't
-  block, so it may say that the candidate would be undecided.
+- The last paragraph is the section that the candidate would get then, with the same preferences. An
+  unknown license doesn't block, so it may say that the candidate would be undecided.
 
 Each plan is made from the list as declared, which the rest of the report and the exit code still
 describe. No file is written. For 20,000 components, with 300 included directly, a plan takes from
@@ -141,11 +161,15 @@ The sample tables only show the format, and aren't legal advice.
 
 ## What's proved, and what's tested
 
-These are proved of every report, given the list, the table and the candidates as they were read:
+These are proved of every report, given the list, the table, the candidates and the preferences as they
+were read:
 
 - The report has one verdict for each candidate, in order, and it's the verdict on that candidate.
-- If a candidate works, every component has one choice of licenses from its own expression. They're
-  enough for it, they're all known, and no chain carries up a conflicting obligation from them.
+- If a candidate works, every component is taken under one alternative of its own expression, with no
+  license added or left out, whatever is preferred. Those licenses are all known, and no chain carries
+  up a conflicting obligation from them.
+- At each `OR` that the alternative goes through, if preferred licenses are offered by themselves, and
+  are known and have no clash, then the earliest of those on the command line is taken.
 - The obligations to meet are exactly those that a chosen license imposes and some chain carries up,
   each with exactly the components that it comes from. None conflicts with the candidate.
 - A component blocks a candidate exactly when every one of its alternatives has a clash, and no
@@ -160,8 +184,8 @@ These are proved of every report, given the list, the table and the candidates a
 - The words of a `passes` list give exactly the kinds of inclusion that they name, and the search for
   chains follows just those kinds.
 - Once the report is written, the exit code is 0 if a candidate works, and 1 if none does. It's 3 if
-  writing fails, except on a closed pipe. If a file or a candidate is refused, it's 2 and there's no
-  report.
+  writing fails, except on a closed pipe. If a file, a candidate or a preference is refused, it's 2 and
+  there's no report. There's never a report if the table lacks a preferred license.
 
 And these are proved of the plans:
 
@@ -181,14 +205,16 @@ These are only tested:
 
 - Reading the command line, the files and the expressions, including which input is refused.
 - The report's wording and layout, including that it shows each result above under the right name.
-- That the choice is the first alternative that works, with no extra license, and that a blamed
-  license is shown with all of its clashes.
+- That an `OR` with no preferred license to take gets the first alternative that works, and that a
+  blamed license is shown with all of its clashes.
+- That preferences change nothing in the report but the alternatives and the obligations.
 - The order in which a plan puts inclusions back, and that its last paragraph is word for word what
   the edited list would get.
 
 The printed report is compared with a slow model on random products, with names in any case,
 expressions that rely on precedence, and candidates that the table doesn't assess. The model makes its
 own plans, edits the list by hand, and has it checked again, with every change and with each one undone.
+For preferences, it moves the preferred licenses to the front of each `OR`.
 The built program is run on 100,000 components, and makes a plan for 20,000.
 
 These are checked at run time, and would stop the program with a panic: that a component's number is
