@@ -161,24 +161,29 @@ The sample tables only show the format, and aren't legal advice.
 
 ## What's proved, and what's tested
 
-These are proved of every report, given the list, the table, the candidates and the preferences as they
-were read:
+The proofs start after the files and the command line are read, and stop before the results are put
+into words. So a license line that's misread, as one with a remark can be, may still give a wrong
+verdict. The proofs cover runs that finish, and don't rule out a panic or running out of memory.
 
-- The report has one verdict for each candidate, in order, and it's the verdict on that candidate.
+Below, a license has a *clash* if it imposes an obligation that the candidate conflicts with, and some
+chain carries that obligation up to the product. Components aren't checked against each other.
+
+These are proved of every report:
+
+- Each candidate gets its own verdict, in the order given.
 - If a candidate works, every component is taken under one alternative of its own expression, with no
-  license added or left out, whatever is preferred. Those licenses are all known, and no chain carries
-  up a conflicting obligation from them.
-- At each `OR` that the alternative goes through, if preferred licenses are offered by themselves, and
-  are known and have no clash, then the earliest of those on the command line is taken.
-- The obligations to meet are exactly those that a chosen license imposes and some chain carries up,
+  license added or left out, whatever is preferred. Those licenses are all known, and none has a clash.
+- Within the alternative that's taken, each `OR` takes the earliest preferred license that it offers by
+  itself and that has no clash, if there is one.
+- The obligations to meet are exactly those that a license taken imposes and some chain carries up,
   each with exactly the components that it comes from. None conflicts with the candidate.
 - A component blocks a candidate exactly when every one of its alternatives has a clash, and no
   blocking component is left out.
-- Each clash is an obligation that the table gives one of the component's own licenses, and lists as
-  a conflict of the candidate. Its chain leads from the product to the component by declared
-  inclusions that the obligation passes, and no such chain is shorter.
+- Each clash that's reported is real, and is from one of the component's own licenses. Its chain leads
+  from the product to the component by declared inclusions that the obligation passes, and no such
+  chain is shorter.
 - A candidate is undecided only if the table has no `conflicts` for it, or if nothing blocks it but
-  some component can't avoid a clash without an unknown license.
+  every alternative of some component has a clash or an unknown license.
 - The list of unknown licenses has every license of a component that isn't in the table, and no other.
 - A license is found in the table exactly when an entry has its name, in any ASCII case.
 - The words of a `passes` list give exactly the kinds of inclusion that they name, and the search for
@@ -198,13 +203,10 @@ And these are proved of the plans:
   names. They're in the order of the list, as are those that are no longer in the product.
 - A copied inclusion is only dropped if linking it would leave the candidate blocked.
 
-The proofs start after the text is read, and stop before the results are put into words. They cover
-runs that finish, and don't rule out a panic or running out of memory.
-
 These are only tested:
 
 - Reading the command line, the files and the expressions, including which input is refused.
-- The report's wording and layout, including that it shows each result above under the right name.
+- The report's wording and layout, including that it shows every result above, under the right name.
 - That an `OR` with no preferred license to take gets the first alternative that works, and that a
   blamed license is shown with all of its clashes.
 - That preferences change nothing in the report but the alternatives and the obligations.
