@@ -214,6 +214,138 @@ test "the report is the same whichever kind of space the input has" with scenari
   })
 }
 
+// ## Commented-out headings
+
+// MIT comes last, and has no `conflicts` line yet.
+const short_table = """
+  obligation notice
+    means: ship the notices
+    passes: copied, linked
+
+  obligation copyleft
+    means: release the whole work under the GPL
+    passes: copied, linked
+
+  license GPL-3.0-only
+    imposes: notice, copyleft
+
+  license MIT
+    imposes: notice
+
+  """
+
+const assessed_table = short_table + "  conflicts: copyleft\n"
+
+fn linking_glyphs(offer: Str) -> Text {
+  "product lantern\n  linked: glyphs\n\ncomponent glyphs\n  license: {offer}\n"
+}
+
+fn expect_for_mit(parts: Str, terms: [u8], expected: CommandResult) {
+  scenarios.run(main, autostart: false, () => {
+    write_file("parts", parts)
+    write_file("table", terms)
+    expect run_command("parts table MIT") == expected
+  })
+}
+
+test "a commented-out license can't give its obligations to the one above" with scenarios {
+  expect_for_mit(
+    linking_glyphs("Apache-2.0"),
+    lawyers_table.replace("\nlicense GPL-2.0-only\n", "\n# license GPL-2.0-only\n"),
+    refused("table:32: this field's heading, on line 31, is commented out"),
+  )
+}
+
+test "a commented-out license can't clear the candidate above" with scenarios {
+  expect_for_mit(
+    linking_glyphs("GPL-3.0-only"),
+    "{short_table}\n# license AGPL-3.0-only\n  imposes: notice, copyleft\n  conflicts: nothing\n",
+    refused("table:16: this field's heading, on line 15, is commented out"),
+  )
+}
+
+test "a commented-out component can't give its inclusions to the one above" with scenarios {
+  parts = """
+    product lantern
+      linked: renderer
+
+    component renderer
+      license: MIT
+
+    ##component old-renderer
+    #  license: MIT
+
+      # Its fonts.
+      linked: glyphs
+
+    component glyphs
+      license: GPL-3.0-only
+    """
+  expect_for_mit(
+    parts,
+    assessed_table,
+    refused("parts:11: this field's heading, on line 7, is commented out"),
+  )
+}
+
+test "an entry may be commented out whole" with scenarios {
+  rest = """
+    # license AGPL-3.0-only
+    #   imposes: notice, copyleft
+    #   conflicts: nothing
+
+    license ISC
+      imposes: notice
+      conflicts: copyleft
+
+    # license Zlib
+    """
+  expect_for_mit(linking_glyphs("GPL-3.0-only"), "{short_table}\n{rest}\n", CommandResult {
+    exit_code: 1,
+    stdout: """
+      Candidate licenses for lantern:
+        MIT  undecided
+
+      MIT is undecided, because the table has no 'conflicts' line for it.
+
+      """,
+  })
+}
+
+fn blocked_by_glyphs() -> CommandResult {
+  CommandResult {
+    exit_code: 1,
+    stdout: """
+      Candidate licenses for lantern:
+        MIT  blocked
+
+      MIT is blocked by 1 component:
+        glyphs, under GPL-3.0-only
+          GPL-3.0-only imposes copyleft: release the whole work under the GPL
+            lantern -linked-> glyphs
+
+      """,
+  }
+}
+
+test "a comment that only resembles a heading makes no difference" with scenarios {
+  parts = """
+    # product list for the first release
+    product lantern
+    #  copied: glyphs
+    # components that we link
+      linked: glyphs
+
+    component glyphs
+    # license: MIT
+    # License changed in version 3
+      # license checked in March
+    # license
+      license: GPL-3.0-only
+    """
+  expect_for_mit(parts, assessed_table, blocked_by_glyphs())
+}
+
 // ## Plans
 
 test "a plan follows a blocked candidate's section" with scenarios {
