@@ -57,3 +57,95 @@ test "a missing, repeated or misspelled field is refused" {
   expect refusal(() => entry.allow_only(["x", "z"]))
     == "3: 'y' isn't one of this entry's fields: x, z"
 }
+
+// ## Comments
+
+table Marks   | text: Str {
+  usual       | "# "
+  tight       | "#"
+  several     | "###"
+  wide        | "##   "
+  twice       | "# # "
+  tab         | "#\t"
+  pasted      | "#\u{a0}"
+  on_new_page | "\u{c}# "
+}
+
+table Heading | text: Str {
+  product     | "product x"
+  component   | "component C# kit"
+  obligation  | "obligation\to \r"
+  license     | "license\u{a0} A WITH x"
+}
+
+// None of these is a commented-out heading, though most are close.
+table Remark    | text: Str {
+  blank         | ""
+  spaces        | "  "
+  page_break    | "\u{c}"
+  bare          | "#"
+  prose         | "# the license is new"
+  field         | "#   linked: a"
+  license_field | "# license: MIT"
+  capital       | "# License changed"
+  plural        | "# components that we link"
+  no_name       | "# license"
+  only_spaces   | "# product \t"
+  bullet        | "# - obligation o"
+  indented      | "  # license A"
+  tabbed        | "\t#component a"
+  pasted        | "\u{a0}# product x"
+}
+
+type Line = heading | commented_out(Marks, Heading) | field | remark(Remark)
+
+fn Line.text(self) -> Text {
+  match self {
+    :heading => "component a"
+    :commented_out(marks, heading) => marks.text + heading.text
+    :field => "  linked: b"
+    :remark(remark) => remark.text
+  }
+}
+
+// A field belongs to the nearest heading above it, whether or not that's commented out.
+fn expect_fields_stay_put(lines: [Line]) {
+  text = lines.map(line => line.text()).join("\n")
+  var expected = List<Entry>()
+  for at, line in lines {
+    if line is :heading {
+      expected.push(Entry { line: at + 1, kind: "component", name: "a" })
+    }
+
+    if line is not :field { continue }
+
+    owner = lines[..at].find_last_where(above => above is :heading | :commented_out(_, _)) else {
+      expect parse_refusal(text) == "{at + 1}: a field needs a heading above it"
+      return
+    }
+
+    edit entry = expected.first_where(listed => listed.line == owner + 1) else {
+      expect parse_refusal(text)
+        == "{at + 1}: this field's heading, on line {owner + 1}, is commented out"
+      return
+    }
+
+    entry.fields.push(Field { line: at + 1, name: "linked", value: "b" })
+  }
+
+  expect parse(text) == expected
+}
+
+test "a field counts for its own heading, or is refused" (lines: List<Line>) {
+  expect_fields_stay_put(lines)
+  expect_fields_stay_put([Line.heading] + lines)
+}
+
+test "a field is refused however its heading is commented out, and whatever is between" {
+  heading = Line.commented_out(each(Marks.all), each(Heading.all))
+  for remark in Remark.all {
+    expect_fields_stay_put([:heading, :field, heading, :remark(remark), :field])
+    expect_fields_stay_put([heading, :remark(remark), :field])
+    expect_fields_stay_put([heading, :heading, :remark(remark), :field, heading])
+  }
+}

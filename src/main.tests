@@ -346,6 +346,33 @@ test "a comment that only resembles a heading makes no difference" with scenario
   expect_for_mit(parts, assessed_table, blocked_by_glyphs())
 }
 
+// The headings are found in the examples, so a new kind of entry is tried once it has an example.
+test "no heading in either file can be commented out without its fields" with scenarios {
+  (file, bytes) = each(("parts", components), ("table", lawyers_table))
+  lines = bytes.utf8_lossy().lines().map(line => "{line}\n")
+  with_example(() => {
+    for at, line in lines {
+      if not line[0].is_letter() { continue }
+      write_file(file, "{lines[..at].join("")}# {lines[at..].join("")}")
+      expect run_command("parts table MIT")
+        == refused("{file}:{at + 2}: this field's heading, on line {at + 1}, is commented out")
+    }
+  })
+}
+
+test "the report is the same with any other comment after every line" with scenarios {
+  comment = each("#", "# license: MIT", "#  conflicts: nothing", "# License A", "  # license A")
+  command = "--unblock parts table MIT GPL-3.0-only"
+  with_example(() => {
+    expected = run_command(command)
+    expect expected.exit_code == 0
+
+    write_file("parts", components.replace("\n", "\n{comment}\n"))
+    write_file("table", lawyers_table.replace("\n", "\n{comment}\n"))
+    expect run_command(command) == expected
+  })
+}
+
 // ## Plans
 
 test "a plan follows a blocked candidate's section" with scenarios {
