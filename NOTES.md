@@ -21,6 +21,8 @@
 9. Whatever we prefer, each component is taken under an alternative that its own license line offers.
 10. The obligations that we're told to meet are exactly those that reach our product from the licenses
     taken.
+11. A field that's left under a commented-out heading never counts for another entry.
+12. Every other comment that's accepted makes no difference to the report.
 
 ## Other rules that a user would notice
 - Components don't conflict with each other, only with a candidate.
@@ -57,6 +59,8 @@
   We guess no further at remarks in an expression.
 - An unknown field, a repeated entry or a name that isn't declared is refused with its file and line.
   So are control characters, even in a comment, and parentheses that are nested 1,000 deep.
+- The `#` marks of a commented-out heading may have spaces between them, as in `# # license MIT`.
+  `# license : MIT` counts as one too, since a space and more text follow `license`.
 - With `--unblock`, each blocked candidate gets its own plan, made from the list as declared. The rest
   of the report and the exit code still describe the product as declared.
 - A plan starts with none of the product's own inclusions, and puts them back one at a time: copied,

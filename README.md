@@ -108,6 +108,19 @@ under a second to a few seconds.
 Both have headings with indented fields. Lists are separated by commas, and repeating a list's field
 adds to it. A comment is a line of its own that starts with `#`. There's a full pair in [example/](example).
 
+**To take an entry out, comment out its fields as well as its heading.** In either file, a field that
+comes after a commented-out heading, with no real heading between them, is refused with its line and
+exit code 2. Blank lines and other comments between them make no difference.
+
+A commented-out heading is a comment that isn't indented, and in which the `#` marks and any spaces are
+followed by `product`, `component`, `obligation` or `license`, in lower case, then a space and more
+text, as in `# license MIT`. Every other comment is ignored, including a commented-out field such as
+`# license: MIT`. So if a remark happens to look like a heading, indent it.
+
+That's all that is recognized. If a heading is deleted, or turned into a comment that's indented or
+worded differently, such as `# License MIT` or `# old: license MIT`, **its fields still count for the
+entry above**.
+
 **The component list** starts with the product. Any entry may say what's `copied` into it, `linked`
 by it, or `build-only`. Each component has a `license`, which may use `WITH`, `AND`, `OR` (binding
 in that order) and parentheses. Punctuation could begin a comment or end a choice, so on either
@@ -206,6 +219,8 @@ And these are proved of the plans:
 These are only tested:
 
 - Reading the command line, the files and the expressions, including which input is refused.
+- That a field under a commented-out heading is refused, and that other comments make no difference.
+  That's tried on random files, and with each heading of the examples commented out.
 - The report's wording and layout, including that it shows every result above, under the right name.
 - That an `OR` with no preferred license to take gets the first alternative that works, and that a
   blamed license is shown with all of its clashes.

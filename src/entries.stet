@@ -14,8 +14,18 @@ pub data Field { line: Int, name: Text, value: Text }
 // Text that's pasted from a document often has no-break or thin spaces, which look like any other.
 fn is_gap(c: Char) -> Bool { c == '\t' or unicode.category(c) is :space_separator }
 
+const heading_kinds: List<Text> = ["product", "component", "obligation", "license"]
+const comment_marks = ascii_set("# ")
+
+// Whether a trimmed comment reads like "# license MIT". Both files follow the same rule.
+fn looks_like_heading(comment: Str) -> Bool {
+  (kind, name) = comment.trim_start_chars(comment_marks).cut(' ')
+  heading_kinds.has(kind) and name is not none
+}
+
 pub fn parse(text: Str) -> List<Entry> {
   var entries = List<Entry>()
+  var commented_heading: Int? = none  // Its line, until a real heading follows it.
   for index, whole_line in text.trim_prefix("\u{feff}").lines() {
     line = index + 1
     spaced = unicode.split_where(whole_line, c => is_gap(c)).join(" ")
@@ -27,8 +37,15 @@ pub fn parse(text: Str) -> List<Entry> {
       fail Mistake { line, message: "the line has a control character" }
     }
 
-    if content.is_empty() or content.starts_with("#") { continue }
-    if spaced.starts_with(" ") {
+    if content.is_empty() { continue }
+    is_indented = spaced.starts_with(" ")
+    if content.starts_with("#") {
+      if not is_indented and looks_like_heading(content) { commented_heading = line }
+    } else if is_indented {
+      if commented_heading is some(above) {
+        fail Mistake { line, message: "this field's heading, on line {above}, is commented out" }
+      }
+
       if entries.is_empty() {
         fail Mistake { line, message: "a field needs a heading above it" }
       }
@@ -36,6 +53,7 @@ pub fn parse(text: Str) -> List<Entry> {
       entries[entries.size - 1].fields.push(parse_field(line, content))
     } else {
       entries.push(parse_heading(line, content))
+      commented_heading = none
     }
   }
 
