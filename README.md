@@ -38,6 +38,11 @@ that the table doesn't say. Licenses that aren't in the table are always reporte
 that list even if a candidate works: a remark in an expression, as in `MIT or ISC plus GPL-3.0-only`,
 is taken for part of a license's name, and can hide a clash.
 
+**A verdict is only about the product's own license.** Components aren't checked against each other, so
+it doesn't say whether a component may itself contain what it includes. To check a component, list it
+as the `product` in a file of its own, with no `license` line and just the components that it leads to,
+and give its license as the candidate.
+
 It exits with 0 if at least one candidate works, 1 if none does, 2 for a mistake in the input, and 3
 if the report couldn't be written. A closed pipe, as with `| head`, ends it with 141.
 
@@ -98,6 +103,11 @@ cost several later ones.
   you make the changes.
 - The last paragraph is the section that the candidate would get then, with the same preferences. An
   unknown license doesn't block, so it may say that the candidate would be undecided.
+
+**A plan doesn't check components against each other either.** Say the product copies an Apache-2.0
+component, which copies code under `GPL-2.0-only WITH Classpath-exception-2.0`. With the sample table,
+the plan says to link that component, and that MIT would then work. Whether the component may itself
+contain that code was never checked. List it as a product, and Apache-2.0 turns out to be blocked.
 
 Each plan is made from the list as declared, which the rest of the report and the exit code still
 describe. No file is written. For 20,000 components, with 300 included directly, a plan takes from

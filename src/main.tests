@@ -716,6 +716,24 @@ test "a plan can leave a shared component just one alternative" with scenarios {
   })
 }
 
+test "a clash inside a component only shows once it's listed as a product" with scenarios {
+  contents =
+    " copied: runtime\ncomponent runtime\n license: GPL-2.0-only WITH Classpath-exception-2.0"
+  with_example(() => {
+    write_file(
+      "parts",
+      "product app\n copied: lib\ncomponent lib\n license: Apache-2.0\n{contents}",
+    )
+    printed = run_command("--unblock parts table MIT").stdout
+    expect printed.contains("change app -copied-> lib to linked\n")
+    expect printed.contains("With these changes, MIT would work.\n")
+
+    write_file("parts", "product lib\n{contents}")
+    expect run_command("parts table Apache-2.0").stdout
+      .contains("Apache-2.0 is blocked by 1 component:\n  runtime, ")
+  })
+}
+
 // ## Preferences
 
 // The table is the example's, with one more license.
