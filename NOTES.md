@@ -38,9 +38,6 @@
 - Any words between operators are a license's name, so `Public Domain` and `MIT/X11` are unknown
   licenses unless the table has them. A `#` in an expression is refused, and so is a `//` that isn't
   part of a URL.
-- An `or` or an `and` is part of a name if it comes before `later`, `newer`, `higher`, `greater`,
-  `above`, `up` or `subsequent`, with or without `a`, `any` or `all`. So `GPL-2.0 or any later
-  version` is one license.
 - Other punctuation is refused on either side of an `OR`, as in `A ; not B or C` and `A or B, and C`,
   unless parentheses set it apart. One of `-._/:+'` between letters or digits doesn't count, and nor
   does a final `+`.

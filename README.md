@@ -180,6 +180,17 @@ license GPL-2.0-only WITH Classpath-exception-2.0
 - A license with an exception has its own entry, and is unknown without one. So does an "or later"
   license, such as `GPL-2.0+` or `GPL-2.0 or later`.
 
+**Some license names need care.**
+
+- A name with `and` or `or` in it is read as two licenses. In a component, `Common Development and
+  Distribution License` is two unknown ones, and in the table it's refused. A name with parentheses in
+  it is refused in both. Replace such a name in both files by a short one, such as `CDDL-1.0`.
+- An `OR` or an `AND` is part of a name if it comes before `later`, `newer`, `higher`, `greater`,
+  `above`, `up` or `subsequent`, in any case, with or without `a`, `any` or `all` between them. That makes
+  `GPL-2.0 or any later version` one license, but also `MIT OR Higher Logic License`. So a linked
+  `MIT OR Higher Logic License AND GPL-3.0-only` blocks MIT. Parentheses around the second name avoid
+  that: `MIT OR (Higher Logic License) AND GPL-3.0-only`.
+
 The sample tables only show the format, and aren't legal advice.
 
 ## What's proved, and what's tested

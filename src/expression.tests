@@ -38,6 +38,13 @@ test "a name that only resembles a range of versions is still an alternative" {
   expect parse("B or {name}") == :one_of([:license("B"), :license(name)])
 }
 
+test "a name with an operator or parentheses in it isn't a single license" {
+  name = "Common Development and Distribution License"
+  expect parse(name) == :all_of([:license("Common Development"), :license("Distribution License")])
+  expect parse_license(name) fails :not_single
+  expect parse("Mozilla Public License (MPL)") fails :missing_operator
+}
+
 test "a malformed expression is refused" {
   expect parse(each("", "A OR", "AND A", "()", "WITH x")) fails :missing_license
   expect parse("A WITH") fails :missing_exception

@@ -373,6 +373,31 @@ test "the report is the same with any other comment after every line" with scena
   })
 }
 
+// ## Names and line ends
+
+test "parentheses stop a name from being read like 'or later'" with scenarios {
+  expect parse_candidate("MIT OR Higher Logic License") == "MIT OR Higher Logic License"
+
+  parts = linking_glyphs("MIT OR (Higher Logic License) AND GPL-3.0-only")
+  expect_for_mit(parts, assessed_table, CommandResult {
+    stdout: """
+      Candidate licenses for lantern:
+        MIT  works
+
+      Unknown licenses, which the table doesn't have:
+        Higher Logic License, in glyphs
+
+      MIT works.
+        Take these alternatives:
+          glyphs under MIT
+        Meet these obligations:
+          notice: ship the notices
+            from glyphs
+
+      """,
+  })
+}
+
 // ## Plans
 
 test "a plan follows a blocked candidate's section" with scenarios {
