@@ -55,7 +55,12 @@
 - An unknown license in an alternative that isn't needed is reported, but the candidate still works.
   We guess no further at remarks in an expression.
 - An unknown field, a repeated entry or a name that isn't declared is refused with its file and line.
-  So are control characters, even in a comment, and parentheses that are nested 1,000 deep.
+  So are parentheses that are nested 1,000 deep.
+- A form feed or a spare carriage return before or after a line's text is ignored. So is a vertical tab,
+  U+0085, U+2028 or U+2029. But a line is only indented if it begins with a space, so a field is refused
+  if one of those comes before its indent, and a comment then isn't indented.
+- Those characters are refused within a line's text, even in a comment. Any other control character,
+  except a tab, is refused wherever it is.
 - The `#` marks of a commented-out heading may have spaces between them, as in `# # license MIT`.
   `# license : MIT` counts as one too, since a space and more text follow `license`.
 - With `--unblock`, each blocked candidate gets its own plan, made from the list as declared. The rest

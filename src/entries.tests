@@ -41,6 +41,15 @@ test "a comment may have tabs, and a line may be only a page break" {
     == [Entry { line: 3, kind: "product", name: "app" }]
 }
 
+test "a line break is ignored around a line's text, but can't begin an indent" {
+  mark = each("\r", "\u{b}", "\u{c}", "\u{85}", "\u{2028}", "\u{2029}")
+  expect parse("{mark}product app{mark}\n {mark}linked: lib{mark}")
+    == parse("product app\n linked: lib")
+  expect parse_refusal("product app\n{mark} linked: lib") == "2: a field has to be indented"
+  expect parse_refusal("product app\n{mark} # component a\n linked: lib")
+    == "3: this field's heading, on line 2, is commented out"
+}
+
 test "a list may take several lines" {
   entry = parse("component a\n linked: b, c\n copied: d,\n linked: e")[0]
   expect entry.items("linked").map(item => "{item.line} {item.value}") == ["2 b", "2 c", "4 e"]

@@ -398,6 +398,14 @@ test "parentheses stop a name from being read like 'or later'" with scenarios {
   })
 }
 
+test "a form feed or a spare carriage return around a line's text is ignored" with scenarios {
+  expect_for_mit(
+    linking_glyphs("GPL-3.0-only").replace("\n", "\r\r\n"),
+    assessed_table.replace("license MIT", "\u{c}license MIT"),
+    blocked_by_glyphs(),
+  )
+}
+
 // ## Plans
 
 test "a plan follows a blocked candidate's section" with scenarios {
