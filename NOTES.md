@@ -1,10 +1,5 @@
 # Notes
 
-## Open questions about the spec
-- What should `--prefer` do where the license would clash with a candidate? The ticket says to take it
-  wherever an `OR` offers it, but that would break rule 1 or rule 2. So it's passed over there, and
-  silently, since the report is to get no new lines. Should the report say so?
-
 ## Rules that must always hold
 1. We're never told that a candidate works unless every component can be taken under licenses that
    the table knows, with no conflicting obligation reaching our product.
