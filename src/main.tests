@@ -2,182 +2,162 @@
 import unicode
 import server/scenarios { CommandResult, run_command, write_file }
 
-const components: [u8] = embed "../example/components.txt"
-const lawyers_table: [u8] = embed "../example/table.txt"
+const example_parts: [u8] = embed "../example/components.txt"
+const example_table: [u8] = embed "../example/table.txt"
 
-fn with_example(scene: fn()) {
+// Runs the command on a new machine that has two files, `parts` and `table`.
+fn run(
+  arguments: Str,
+  parts: [u8] = example_parts,
+  lawyers_table: [u8] = example_table,
+) -> CommandResult {
+  var outcome: CommandResult? = none
   scenarios.run(main, autostart: false, () => {
-    write_file("parts", components)
+    write_file("parts", parts)
     write_file("table", lawyers_table)
-    scene()
+    outcome = run_command(arguments)
   })
-}
 
-test "the report has a chain for each clash, and the alternatives that work" with scenarios {
-  with_example(() => {
-    expect run_command("parts table MIT GPL-2.0-only GPL-3.0-only") == CommandResult {
-      stdout: """
-        Candidate licenses for lantern:
-          MIT           blocked
-          GPL-2.0-only  blocked
-          GPL-3.0-only  works
-
-        MIT is blocked by 1 component:
-          glyphs, under GPL-2.0-only OR GPL-3.0-only
-            GPL-2.0-only imposes gpl2-copyleft: release the whole work under GPL version 2
-              lantern -linked-> renderer -copied-> glyphs
-            GPL-3.0-only imposes gpl3-copyleft: release the whole work under GPL version 3
-              lantern -linked-> renderer -copied-> glyphs
-
-        GPL-2.0-only is blocked by 1 component:
-          storage, under Apache-2.0 AND (MIT OR GPL-2.0-only)
-            Apache-2.0 imposes patent-terms: accept the patent termination clause
-              lantern -linked-> storage
-
-        GPL-3.0-only works.
-          Take these alternatives:
-            renderer under MIT
-            glyphs under GPL-3.0-only
-            storage under Apache-2.0 AND MIT
-          Meet these obligations:
-            keep-notice: ship the copyright and license notices
-              from renderer, glyphs, storage, runtime, tiny-json
-            gpl3-copyleft: release the whole work under GPL version 3
-              from glyphs
-            patent-terms: accept the patent termination clause
-              from storage
-
-        """,
-    }
-  })
-}
-
-test "it exits with 1 if no candidate works" with scenarios {
-  with_example(() => {
-    expect run_command("parts table MIT Apache-2.0").exit_code == 1
-    expect run_command("parts table Mystery 'GPL-2.0-only WITH Classpath-exception-2.0'")
-      == CommandResult {
-        exit_code: 1,
-        stdout: """
-          Candidate licenses for lantern:
-            Mystery                                    undecided
-            GPL-2.0-only WITH Classpath-exception-2.0  undecided
-
-          Mystery is undecided, because it's an unknown license.
-
-          GPL-2.0-only WITH Classpath-exception-2.0 is undecided, because the table has no 'conflicts' line for it.
-
-          """,
-      }
-  })
-}
-
-test "it exits with 0 wherever the candidate that works is listed" with scenarios {
-  candidates = each("gpl-3.0-only MIT Mystery", "MIT gpl-3.0-only Mystery", "MIT MIT gpl-3.0-only")
-  with_example(() => {
-    expect run_command("parts table {candidates}").exit_code == 0
-  })
-}
-
-test "an unknown license is reported even where the verdict doesn't depend on it" with scenarios {
-  (offer, verdict) =
-    each(("MIT OR Mystery", "MIT works"), ("GPL-3.0-only AND Mystery", "MIT is blocked"))
-  with_example(() => {
-    write_file("parts", "product app\n linked: lib\ncomponent lib\n license: {offer}")
-    printed = run_command("parts table MIT").stdout
-    expect printed.contains(verdict)
-    expect printed.contains("Unknown licenses, which the table doesn't have:\n  Mystery, in lib\n")
-  })
-}
-
-test "an unknown license or exception leaves a candidate undecided" with scenarios {
-  with_example(() => {
-    write_file(
-      "parts",
-      "product app\n build-only: tool\ncomponent tool\n license: Odd OR MIT WITH x OR Odd",
-    )
-    expect run_command("parts table MIT") == CommandResult {
-      exit_code: 1,
-      stdout: """
-        Candidate licenses for app:
-          MIT  undecided
-
-        Unknown licenses, which the table doesn't have:
-          Odd, in tool
-          MIT WITH x, in tool
-
-        MIT is undecided, because it depends on an unknown license in:
-          tool, under Odd OR MIT WITH x OR Odd
-
-        """,
-    }
-  })
+  outcome else panic("the scene ran the command")
 }
 
 fn refused(message: Str) -> CommandResult {
   CommandResult { exit_code: 2, stderr: "license-check: {message}\n" }
 }
 
+test "the report has a chain for each clash, and the alternatives that work" with scenarios {
+  expect run("parts table MIT GPL-2.0-only GPL-3.0-only") == CommandResult {
+    stdout: """
+      Candidate licenses for lantern:
+        MIT           blocked
+        GPL-2.0-only  blocked
+        GPL-3.0-only  works
+
+      MIT is blocked by 1 component:
+        glyphs, under GPL-2.0-only OR GPL-3.0-only
+          GPL-2.0-only imposes gpl2-copyleft: release the whole work under GPL version 2
+            lantern -linked-> renderer -copied-> glyphs
+          GPL-3.0-only imposes gpl3-copyleft: release the whole work under GPL version 3
+            lantern -linked-> renderer -copied-> glyphs
+
+      GPL-2.0-only is blocked by 1 component:
+        storage, under Apache-2.0 AND (MIT OR GPL-2.0-only)
+          Apache-2.0 imposes patent-terms: accept the patent termination clause
+            lantern -linked-> storage
+
+      GPL-3.0-only works.
+        Take these alternatives:
+          renderer under MIT
+          glyphs under GPL-3.0-only
+          storage under Apache-2.0 AND MIT
+        Meet these obligations:
+          keep-notice: ship the copyright and license notices
+            from renderer, glyphs, storage, runtime, tiny-json
+          gpl3-copyleft: release the whole work under GPL version 3
+            from glyphs
+          patent-terms: accept the patent termination clause
+            from storage
+
+      """,
+  }
+}
+
+test "it exits with 1 if no candidate works" with scenarios {
+  expect run("parts table MIT Apache-2.0").exit_code == 1
+  expect run("parts table Mystery 'GPL-2.0-only WITH Classpath-exception-2.0'") == CommandResult {
+    exit_code: 1,
+    stdout: """
+      Candidate licenses for lantern:
+        Mystery                                    undecided
+        GPL-2.0-only WITH Classpath-exception-2.0  undecided
+
+      Mystery is undecided, because it's an unknown license.
+
+      GPL-2.0-only WITH Classpath-exception-2.0 is undecided, because the table has no 'conflicts' line for it.
+
+      """,
+  }
+}
+
+test "it exits with 0 wherever the candidate that works is listed" with scenarios {
+  candidates = each("gpl-3.0-only MIT Mystery", "MIT gpl-3.0-only Mystery", "MIT MIT gpl-3.0-only")
+  expect run("parts table {candidates}").exit_code == 0
+}
+
+test "an unknown license is reported even where the verdict doesn't depend on it" with scenarios {
+  (offer, verdict) =
+    each(("MIT OR Mystery", "MIT works"), ("GPL-3.0-only AND Mystery", "MIT is blocked"))
+  parts = "product app\n linked: lib\ncomponent lib\n license: {offer}"
+  printed = run("parts table MIT", parts).stdout
+  expect printed.contains(verdict)
+  expect printed.contains("Unknown licenses, which the table doesn't have:\n  Mystery, in lib\n")
+}
+
+test "an unknown license or exception leaves a candidate undecided" with scenarios {
+  parts = "product app\n build-only: tool\ncomponent tool\n license: Odd OR MIT WITH x OR Odd"
+  expect run("parts table MIT", parts) == CommandResult {
+    exit_code: 1,
+    stdout: """
+      Candidate licenses for app:
+        MIT  undecided
+
+      Unknown licenses, which the table doesn't have:
+        Odd, in tool
+        MIT WITH x, in tool
+
+      MIT is undecided, because it depends on an unknown license in:
+        tool, under Odd OR MIT WITH x OR Odd
+
+      """,
+  }
+}
+
 test "bad input gets a message and no report" with scenarios {
-  with_example(() => {
-    expect run_command("parts lost MIT") == refused("lost: no such file or folder")
-    expect run_command("table table MIT") == refused("table:3: expected 'product NAME'")
-    expect run_command("parts parts MIT")
-      == refused("parts:2: expected 'obligation NAME' or 'license NAME'")
-    expect run_command("parts table 'A OR B'")
-      == refused("candidate 'A OR B': expected a single license, with no AND or OR")
-    expect run_command("parts table 'A\u{1b}'") == refused("a candidate has a control character")
-    expect run_command("parts table").exit_code == 2
-  })
+  expect run("parts lost MIT") == refused("lost: no such file or folder")
+  expect run("table table MIT") == refused("table:3: expected 'product NAME'")
+  expect run("parts parts MIT") == refused("parts:2: expected 'obligation NAME' or 'license NAME'")
+  expect run("parts table 'A OR B'")
+    == refused("candidate 'A OR B': expected a single license, with no AND or OR")
+  expect run("parts table 'A\u{1b}'") == refused("a candidate has a control character")
+  expect run("parts table").exit_code == 2
 }
 
 test "a comment can't hide a clash" with scenarios {
-  with_example(() => {
-    start = "product app\n linked: lib\ncomponent lib\n license: GPL-3.0-only"
-    write_file("parts", "{start} // not BSD or MIT")
-    expect run_command("parts table MIT") == refused("parts:4: a comment needs a line of its own")
+  start = "product app\n linked: lib\ncomponent lib\n license: GPL-3.0-only"
+  expect run("parts table MIT", "{start} // not BSD or MIT")
+    == refused("parts:4: a comment needs a line of its own")
+  expect run("parts table MIT", "{start} -- not BSD or MIT")
+    == refused("parts:4: {expression.SyntaxError.doubtful_or.message}")
 
-    write_file("parts", "{start} -- not BSD or MIT")
-    expect run_command("parts table MIT")
-      == refused("parts:4: {expression.SyntaxError.doubtful_or.message}")
-
-    write_file("parts", start.replace(" linked:", " build-only: lib\n # note\r linked:"))
-    expect run_command("parts table MIT") == refused("parts:3: the line has a control character")
-  })
+  hidden_link = start.replace(" linked:", " build-only: lib\n # note\r linked:")
+  expect run("parts table MIT", hidden_link) == refused("parts:3: the line has a control character")
 }
 
 test "'or later' isn't an alternative, so it can't hide a clash" with scenarios {
-  with_example(() => {
-    write_file(
-      "parts",
-      "product app\n linked: lib\ncomponent lib\n license: Apache-2.0 or later AND GPL-3.0-only",
-    )
-    expect run_command("parts table MIT") == CommandResult {
-      exit_code: 1,
-      stdout: """
-        Candidate licenses for app:
-          MIT  blocked
+  parts = "product app\n linked: lib\ncomponent lib\n license: Apache-2.0 or later AND GPL-3.0-only"
+  expect run("parts table MIT", parts) == CommandResult {
+    exit_code: 1,
+    stdout: """
+      Candidate licenses for app:
+        MIT  blocked
 
-        Unknown licenses, which the table doesn't have:
-          Apache-2.0 or later, in lib
+      Unknown licenses, which the table doesn't have:
+        Apache-2.0 or later, in lib
 
-        MIT is blocked by 1 component:
-          lib, under Apache-2.0 or later AND GPL-3.0-only
-            GPL-3.0-only imposes gpl3-copyleft: release the whole work under GPL version 3
-              app -linked-> lib
+      MIT is blocked by 1 component:
+        lib, under Apache-2.0 or later AND GPL-3.0-only
+          GPL-3.0-only imposes gpl3-copyleft: release the whole work under GPL version 3
+            app -linked-> lib
 
-        """,
-    }
-  })
+      """,
+  }
 }
 
 test "a license that's set off by punctuation can't be lost in an alternative" with scenarios {
   offer = each("MIT or Apache-2.0, and GPL-3.0-only", "MIT OR Apache-2.0; GPL-3.0-only")
-  with_example(() => {
-    write_file("parts", "product app\n linked: lib\ncomponent lib\n license: {offer}")
-    expect run_command("parts table MIT")
-      == refused("parts:4: {expression.SyntaxError.doubtful_or.message}")
-  })
+  parts = "product app\n linked: lib\ncomponent lib\n license: {offer}"
+  expect run("parts table MIT", parts)
+    == refused("parts:4: {expression.SyntaxError.doubtful_or.message}")
 }
 
 test "a space that's pasted from a document is a space" with scenarios {
@@ -186,14 +166,10 @@ test "a space that's pasted from a document is a space" with scenarios {
     (" ", "MIT\u{202f}OR Odd", "Public Domain"),
     (" ", "MIT", "Public\u{a0}Domain"),
   )
-  with_example(() => {
-    write_file("parts", "product app\n{indent}linked: lib\ncomponent lib\n license: {offer}")
-    write_file("table", concat([
-      lawyers_table,
-      "license Public\u{a0}Domain\n imposes: nothing\n conflicts: nothing",
-    ]))
-    expect run_command("parts table '{candidate}'").stdout.contains("\nPublic Domain works.\n")
-  })
+  parts = "product app\n{indent}linked: lib\ncomponent lib\n license: {offer}"
+  entry = "license Public\u{a0}Domain\n imposes: nothing\n conflicts: nothing"
+  expect run("parts table '{candidate}'", parts, concat([example_table, entry])).stdout
+    .contains("\nPublic Domain works.\n")
 }
 
 test "the report is the same whichever kind of space the input has" with scenarios {
@@ -204,14 +180,12 @@ test "the report is the same whichever kind of space the input has" with scenari
   space = "{each(kinds)}"
   command = "parts table MIT GPL-3.0-only"
   excepted = "'GPL-2.0-only WITH Classpath-exception-2.0'"
-  with_example(() => {
-    expected = run_command("{command} {excepted}")
-    expect expected.exit_code == 0
+  expected = run("{command} {excepted}")
+  expect expected.exit_code == 0
 
-    write_file("parts", components.replace(" ", space))
-    write_file("table", lawyers_table.replace(" ", space))
-    expect run_command("{command} {excepted.replace(" ", space)}") == expected
-  })
+  parts = example_parts.replace(" ", space)
+  lawyers_table = example_table.replace(" ", space)
+  expect run("{command} {excepted.replace(" ", space)}", parts, lawyers_table) == expected
 }
 
 // ## Commented-out headings
@@ -240,28 +214,16 @@ fn linking_glyphs(offer: Str) -> Text {
   "product lantern\n  linked: glyphs\n\ncomponent glyphs\n  license: {offer}\n"
 }
 
-fn expect_for_mit(parts: Str, terms: [u8], expected: CommandResult) {
-  scenarios.run(main, autostart: false, () => {
-    write_file("parts", parts)
-    write_file("table", terms)
-    expect run_command("parts table MIT") == expected
-  })
-}
-
 test "a commented-out license can't give its obligations to the one above" with scenarios {
-  expect_for_mit(
-    linking_glyphs("Apache-2.0"),
-    lawyers_table.replace("\nlicense GPL-2.0-only\n", "\n# license GPL-2.0-only\n"),
-    refused("table:32: this field's heading, on line 31, is commented out"),
-  )
+  lawyers_table = example_table.replace("\nlicense GPL-2.0-only\n", "\n# license GPL-2.0-only\n")
+  expect run("parts table MIT", linking_glyphs("Apache-2.0"), lawyers_table)
+    == refused("table:32: this field's heading, on line 31, is commented out")
 }
 
 test "a commented-out license can't clear the candidate above" with scenarios {
-  expect_for_mit(
-    linking_glyphs("GPL-3.0-only"),
-    "{short_table}\n# license AGPL-3.0-only\n  imposes: notice, copyleft\n  conflicts: nothing\n",
-    refused("table:16: this field's heading, on line 15, is commented out"),
-  )
+  rest = "# license AGPL-3.0-only\n  imposes: notice, copyleft\n  conflicts: nothing"
+  expect run("parts table MIT", linking_glyphs("GPL-3.0-only"), "{short_table}\n{rest}\n")
+    == refused("table:16: this field's heading, on line 15, is commented out")
 }
 
 test "a commented-out component can't give its inclusions to the one above" with scenarios {
@@ -281,11 +243,8 @@ test "a commented-out component can't give its inclusions to the one above" with
     component glyphs
       license: GPL-3.0-only
     """
-  expect_for_mit(
-    parts,
-    assessed_table,
-    refused("parts:11: this field's heading, on line 7, is commented out"),
-  )
+  expect run("parts table MIT", parts, assessed_table)
+    == refused("parts:11: this field's heading, on line 7, is commented out")
 }
 
 test "an entry may be commented out whole" with scenarios {
@@ -300,7 +259,8 @@ test "an entry may be commented out whole" with scenarios {
 
     # license Zlib
     """
-  expect_for_mit(linking_glyphs("GPL-3.0-only"), "{short_table}\n{rest}\n", CommandResult {
+  parts = linking_glyphs("GPL-3.0-only")
+  expect run("parts table MIT", parts, "{short_table}\n{rest}\n") == CommandResult {
     exit_code: 1,
     stdout: """
       Candidate licenses for lantern:
@@ -309,7 +269,7 @@ test "an entry may be commented out whole" with scenarios {
       MIT is undecided, because the table has no 'conflicts' line for it.
 
       """,
-  })
+  }
 }
 
 fn blocked_by_glyphs() -> CommandResult {
@@ -343,34 +303,36 @@ test "a comment that only resembles a heading makes no difference" with scenario
     # license
       license: GPL-3.0-only
     """
-  expect_for_mit(parts, assessed_table, blocked_by_glyphs())
+  expect run("parts table MIT", parts, assessed_table) == blocked_by_glyphs()
 }
 
 // The headings are found in the examples, so a new kind of entry is tried once it has an example.
 test "no heading in either file can be commented out without its fields" with scenarios {
-  (file, bytes) = each(("parts", components), ("table", lawyers_table))
+  (file, bytes) = each(("parts", example_parts), ("table", example_table))
   lines = bytes.utf8_lossy().lines().map(line => "{line}\n")
-  with_example(() => {
-    for at, line in lines {
-      if not line[0].is_letter() { continue }
-      write_file(file, "{lines[..at].join("")}# {lines[at..].join("")}")
-      expect run_command("parts table MIT")
-        == refused("{file}:{at + 2}: this field's heading, on line {at + 1}, is commented out")
+  for at, line in lines {
+    if not line[0].is_letter() { continue }
+    edited = "{lines[..at].join("")}# {lines[at..].join("")}"
+    outcome = if file == "parts" {
+      run("parts table MIT", parts: edited)
+    } else {
+      run("parts table MIT", lawyers_table: edited)
     }
-  })
+
+    expect outcome
+      == refused("{file}:{at + 2}: this field's heading, on line {at + 1}, is commented out")
+  }
 }
 
 test "the report is the same with any other comment after every line" with scenarios {
   comment = each("#", "# license: MIT", "#  conflicts: nothing", "# License A", "  # license A")
   command = "--unblock parts table MIT GPL-3.0-only"
-  with_example(() => {
-    expected = run_command(command)
-    expect expected.exit_code == 0
+  expected = run(command)
+  expect expected.exit_code == 0
 
-    write_file("parts", components.replace("\n", "\n{comment}\n"))
-    write_file("table", lawyers_table.replace("\n", "\n{comment}\n"))
-    expect run_command(command) == expected
-  })
+  parts = example_parts.replace("\n", "\n{comment}\n")
+  lawyers_table = example_table.replace("\n", "\n{comment}\n")
+  expect run(command, parts, lawyers_table) == expected
 }
 
 // ## Names and line ends
@@ -379,7 +341,7 @@ test "parentheses stop a name from being read like 'or later'" with scenarios {
   expect parse_candidate("MIT OR Higher Logic License") == "MIT OR Higher Logic License"
 
   parts = linking_glyphs("MIT OR (Higher Logic License) AND GPL-3.0-only")
-  expect_for_mit(parts, assessed_table, CommandResult {
+  expect run("parts table MIT", parts, assessed_table) == CommandResult {
     stdout: """
       Candidate licenses for lantern:
         MIT  works
@@ -395,388 +357,341 @@ test "parentheses stop a name from being read like 'or later'" with scenarios {
             from glyphs
 
       """,
-  })
+  }
 }
 
 test "a form feed or a spare carriage return around a line's text is ignored" with scenarios {
-  expect_for_mit(
-    linking_glyphs("GPL-3.0-only").replace("\n", "\r\r\n"),
-    assessed_table.replace("license MIT", "\u{c}license MIT"),
-    blocked_by_glyphs(),
-  )
+  parts = linking_glyphs("GPL-3.0-only").replace("\n", "\r\r\n")
+  lawyers_table = assessed_table.replace("license MIT", "\u{c}license MIT")
+  expect run("parts table MIT", parts, lawyers_table) == blocked_by_glyphs()
 }
 
 // ## Plans
 
 test "a plan follows a blocked candidate's section" with scenarios {
-  with_example(() => {
-    expect run_command("--unblock parts table MIT GPL-3.0-only") == CommandResult {
-      stdout: """
-        Candidate licenses for lantern:
-          MIT           blocked
-          GPL-3.0-only  works
-
-        MIT is blocked by 1 component:
-          glyphs, under GPL-2.0-only OR GPL-3.0-only
-            GPL-2.0-only imposes gpl2-copyleft: release the whole work under GPL version 2
-              lantern -linked-> renderer -copied-> glyphs
-            GPL-3.0-only imposes gpl3-copyleft: release the whole work under GPL version 3
-              lantern -linked-> renderer -copied-> glyphs
-
-        To unblock MIT, make 1 change:
-          drop lantern -linked-> renderer
-            because of glyphs
-          No longer in the product: renderer, glyphs
-
-        With these changes, MIT would work.
-          Take these alternatives:
-            storage under Apache-2.0 AND MIT
-          Meet these obligations:
-            keep-notice: ship the copyright and license notices
-              from storage, runtime, tiny-json
-            patent-terms: accept the patent termination clause
-              from storage
-
-        GPL-3.0-only works.
-          Take these alternatives:
-            renderer under MIT
-            glyphs under GPL-3.0-only
-            storage under Apache-2.0 AND MIT
-          Meet these obligations:
-            keep-notice: ship the copyright and license notices
-              from renderer, glyphs, storage, runtime, tiny-json
-            gpl3-copyleft: release the whole work under GPL version 3
-              from glyphs
-            patent-terms: accept the patent termination clause
-              from storage
-
-        """,
-    }
-  })
-}
-
-test "the option adds a plan, and changes nothing else" with scenarios {
-  with_example(() => {
-    write_file(
-      "parts",
-      """
-        product lantern
-          linked: renderer
-          copied: storage
-        component renderer
-          license: MIT
-          copied: glyphs
-          linked: shaper
-        component glyphs
-          license: GPL-2.0-only OR GPL-3.0-only
-        component shaper
-          license: GPL-3.0-only
-        component storage
-          license: MIT
-          copied: runtime
-        component runtime
-          license: GPL-2.0-only WITH Classpath-exception-2.0
-        """,
-    )
-    declared = """
+  expect run("--unblock parts table MIT GPL-3.0-only") == CommandResult {
+    stdout: """
       Candidate licenses for lantern:
-        MIT  blocked
+        MIT           blocked
+        GPL-3.0-only  works
 
-      MIT is blocked by 3 components:
+      MIT is blocked by 1 component:
         glyphs, under GPL-2.0-only OR GPL-3.0-only
           GPL-2.0-only imposes gpl2-copyleft: release the whole work under GPL version 2
             lantern -linked-> renderer -copied-> glyphs
           GPL-3.0-only imposes gpl3-copyleft: release the whole work under GPL version 3
             lantern -linked-> renderer -copied-> glyphs
-        shaper, under GPL-3.0-only
-          GPL-3.0-only imposes gpl3-copyleft: release the whole work under GPL version 3
-            lantern -linked-> renderer -linked-> shaper
-        runtime, under GPL-2.0-only WITH Classpath-exception-2.0
-          GPL-2.0-only WITH Classpath-exception-2.0 imposes gpl2-copyleft-if-copied: release the work that it's copied into under GPL version 2
-            lantern -copied-> storage -copied-> runtime
 
-      """
-    plan = """
-      To unblock MIT, make 2 changes:
-        change lantern -copied-> storage to linked
-          because of runtime
+      To unblock MIT, make 1 change:
         drop lantern -linked-> renderer
-          because of glyphs, shaper
-        No longer in the product: renderer, glyphs, shaper
+          because of glyphs
+        No longer in the product: renderer, glyphs
+
+      With these changes, MIT would work.
+        Take these alternatives:
+          storage under Apache-2.0 AND MIT
+        Meet these obligations:
+          keep-notice: ship the copyright and license notices
+            from storage, runtime, tiny-json
+          patent-terms: accept the patent termination clause
+            from storage
+
+      GPL-3.0-only works.
+        Take these alternatives:
+          renderer under MIT
+          glyphs under GPL-3.0-only
+          storage under Apache-2.0 AND MIT
+        Meet these obligations:
+          keep-notice: ship the copyright and license notices
+            from renderer, glyphs, storage, runtime, tiny-json
+          gpl3-copyleft: release the whole work under GPL version 3
+            from glyphs
+          patent-terms: accept the patent termination clause
+            from storage
+
+      """,
+  }
+}
+
+test "the option adds a plan, and changes nothing else" with scenarios {
+  parts = """
+    product lantern
+      linked: renderer
+      copied: storage
+    component renderer
+      license: MIT
+      copied: glyphs
+      linked: shaper
+    component glyphs
+      license: GPL-2.0-only OR GPL-3.0-only
+    component shaper
+      license: GPL-3.0-only
+    component storage
+      license: MIT
+      copied: runtime
+    component runtime
+      license: GPL-2.0-only WITH Classpath-exception-2.0
+    """
+  declared = """
+    Candidate licenses for lantern:
+      MIT  blocked
+
+    MIT is blocked by 3 components:
+      glyphs, under GPL-2.0-only OR GPL-3.0-only
+        GPL-2.0-only imposes gpl2-copyleft: release the whole work under GPL version 2
+          lantern -linked-> renderer -copied-> glyphs
+        GPL-3.0-only imposes gpl3-copyleft: release the whole work under GPL version 3
+          lantern -linked-> renderer -copied-> glyphs
+      shaper, under GPL-3.0-only
+        GPL-3.0-only imposes gpl3-copyleft: release the whole work under GPL version 3
+          lantern -linked-> renderer -linked-> shaper
+      runtime, under GPL-2.0-only WITH Classpath-exception-2.0
+        GPL-2.0-only WITH Classpath-exception-2.0 imposes gpl2-copyleft-if-copied: release the work that it's copied into under GPL version 2
+          lantern -copied-> storage -copied-> runtime
+
+    """
+  plan = """
+    To unblock MIT, make 2 changes:
+      change lantern -copied-> storage to linked
+        because of runtime
+      drop lantern -linked-> renderer
+        because of glyphs, shaper
+      No longer in the product: renderer, glyphs, shaper
+
+    With these changes, MIT would work.
+      Meet these obligations:
+        keep-notice: ship the copyright and license notices
+          from storage, runtime
+
+    """
+  expect run("parts table MIT", parts) == CommandResult { exit_code: 1, stdout: declared }
+  expect run("--unblock parts table MIT", parts)
+    == CommandResult { exit_code: 1, stdout: "{declared}\n{plan}" }
+}
+
+test "the help describes plans" with scenarios {
+  help = run("--help").stdout
+  expect help.contains("--unblock") and help.contains("needn't be the shortest possible")
+}
+
+test "a repeated inclusion is one change, but copying and linking are two" with scenarios {
+  parts = """
+    product lantern
+      linked: player, codec, player
+      copied: codec
+      build-only: tools
+    component codec
+      license: GPL-3.0-only
+    component player
+      license: MIT
+      linked: mixer
+    component mixer
+      license: MIT
+      linked: player, codec
+    component tools
+      license: MIT
+      linked: codec
+    """
+  expect run("--unblock parts table MIT", parts) == CommandResult {
+    exit_code: 1,
+    stdout: """
+      Candidate licenses for lantern:
+        MIT  blocked
+
+      MIT is blocked by 1 component:
+        codec, under GPL-3.0-only
+          GPL-3.0-only imposes gpl3-copyleft: release the whole work under GPL version 3
+            lantern -copied-> codec
+
+      To unblock MIT, make 3 changes:
+        drop lantern -copied-> codec
+          because of codec
+        drop lantern -linked-> player
+          because of codec
+        drop lantern -linked-> codec
+          because of codec
+        No longer in the product: player, mixer
+
+      With these changes, MIT would work.
+
+      """,
+  }
+}
+
+test "each blocked candidate gets its own plan, and no other gets one" with scenarios {
+  parts = """
+    product lantern
+      linked: charts, search
+    component charts
+      license: GPL-3.0-only
+      copied: palette
+    component palette
+      license: Zlib
+    component search
+      license: Apache-2.0
+    """
+  expect run("--unblock parts table MIT GPL-2.0-only GPL-3.0-only ISC", parts) == CommandResult {
+    exit_code: 1,
+    stdout: """
+      Candidate licenses for lantern:
+        MIT           blocked
+        GPL-2.0-only  blocked
+        GPL-3.0-only  undecided
+        ISC           undecided
+
+      Unknown licenses, which the table doesn't have:
+        Zlib, in palette
+
+      MIT is blocked by 1 component:
+        charts, under GPL-3.0-only
+          GPL-3.0-only imposes gpl3-copyleft: release the whole work under GPL version 3
+            lantern -linked-> charts
+
+      To unblock MIT, make 1 change:
+        drop lantern -linked-> charts
+          because of charts
+        No longer in the product: charts, palette
 
       With these changes, MIT would work.
         Meet these obligations:
           keep-notice: ship the copyright and license notices
-            from storage, runtime
+            from search
+          patent-terms: accept the patent termination clause
+            from search
 
-      """
-    expect run_command("parts table MIT") == CommandResult { exit_code: 1, stdout: declared }
-    expect run_command("--unblock parts table MIT")
-      == CommandResult { exit_code: 1, stdout: "{declared}\n{plan}" }
-  })
-}
+      GPL-2.0-only is blocked by 2 components:
+        charts, under GPL-3.0-only
+          GPL-3.0-only imposes gpl3-copyleft: release the whole work under GPL version 3
+            lantern -linked-> charts
+        search, under Apache-2.0
+          Apache-2.0 imposes patent-terms: accept the patent termination clause
+            lantern -linked-> search
 
-test "the help describes plans" with scenarios {
-  with_example(() => {
-    help = run_command("--help").stdout
-    expect help.contains("--unblock") and help.contains("needn't be the shortest possible")
-  })
-}
+      To unblock GPL-2.0-only, make 2 changes:
+        drop lantern -linked-> charts
+          because of charts
+        drop lantern -linked-> search
+          because of search
+        No longer in the product: charts, palette, search
 
-test "a repeated inclusion is one change, but copying and linking are two" with scenarios {
-  with_example(() => {
-    write_file(
-      "parts",
-      """
-        product lantern
-          linked: player, codec, player
-          copied: codec
-          build-only: tools
-        component codec
-          license: GPL-3.0-only
-        component player
-          license: MIT
-          linked: mixer
-        component mixer
-          license: MIT
-          linked: player, codec
-        component tools
-          license: MIT
-          linked: codec
-        """,
-    )
-    expect run_command("--unblock parts table MIT") == CommandResult {
-      exit_code: 1,
-      stdout: """
-        Candidate licenses for lantern:
-          MIT  blocked
+      With these changes, GPL-2.0-only would work.
 
-        MIT is blocked by 1 component:
-          codec, under GPL-3.0-only
-            GPL-3.0-only imposes gpl3-copyleft: release the whole work under GPL version 3
-              lantern -copied-> codec
+      GPL-3.0-only is undecided, because it depends on an unknown license in:
+        palette, under Zlib
 
-        To unblock MIT, make 3 changes:
-          drop lantern -copied-> codec
-            because of codec
-          drop lantern -linked-> player
-            because of codec
-          drop lantern -linked-> codec
-            because of codec
-          No longer in the product: player, mixer
+      ISC is undecided, because it's an unknown license.
 
-        With these changes, MIT would work.
-
-        """,
-    }
-  })
-}
-
-test "each blocked candidate gets its own plan, and no other gets one" with scenarios {
-  with_example(() => {
-    write_file(
-      "parts",
-      """
-        product lantern
-          linked: charts, search
-        component charts
-          license: GPL-3.0-only
-          copied: palette
-        component palette
-          license: Zlib
-        component search
-          license: Apache-2.0
-        """,
-    )
-    expect run_command("--unblock parts table MIT GPL-2.0-only GPL-3.0-only ISC") == CommandResult {
-      exit_code: 1,
-      stdout: """
-        Candidate licenses for lantern:
-          MIT           blocked
-          GPL-2.0-only  blocked
-          GPL-3.0-only  undecided
-          ISC           undecided
-
-        Unknown licenses, which the table doesn't have:
-          Zlib, in palette
-
-        MIT is blocked by 1 component:
-          charts, under GPL-3.0-only
-            GPL-3.0-only imposes gpl3-copyleft: release the whole work under GPL version 3
-              lantern -linked-> charts
-
-        To unblock MIT, make 1 change:
-          drop lantern -linked-> charts
-            because of charts
-          No longer in the product: charts, palette
-
-        With these changes, MIT would work.
-          Meet these obligations:
-            keep-notice: ship the copyright and license notices
-              from search
-            patent-terms: accept the patent termination clause
-              from search
-
-        GPL-2.0-only is blocked by 2 components:
-          charts, under GPL-3.0-only
-            GPL-3.0-only imposes gpl3-copyleft: release the whole work under GPL version 3
-              lantern -linked-> charts
-          search, under Apache-2.0
-            Apache-2.0 imposes patent-terms: accept the patent termination clause
-              lantern -linked-> search
-
-        To unblock GPL-2.0-only, make 2 changes:
-          drop lantern -linked-> charts
-            because of charts
-          drop lantern -linked-> search
-            because of search
-          No longer in the product: charts, palette, search
-
-        With these changes, GPL-2.0-only would work.
-
-        GPL-3.0-only is undecided, because it depends on an unknown license in:
-          palette, under Zlib
-
-        ISC is undecided, because it's an unknown license.
-
-        """,
-    }
-  })
+      """,
+  }
 }
 
 test "a plan can leave a candidate undecided" with scenarios {
-  with_example(() => {
-    write_file(
-      "parts",
-      """
-        product lantern
-          copied: runtime
-          linked: fonts
-        component runtime
-          license: GPL-3.0-only OR GPL-2.0-only WITH Classpath-exception-2.0
-        component fonts
-          license: GPL-3.0-only OR OFL-1.1
-        """,
-    )
-    expect run_command("--unblock parts table MIT") == CommandResult {
-      exit_code: 1,
-      stdout: """
-        Candidate licenses for lantern:
-          MIT  blocked
+  parts = """
+    product lantern
+      copied: runtime
+      linked: fonts
+    component runtime
+      license: GPL-3.0-only OR GPL-2.0-only WITH Classpath-exception-2.0
+    component fonts
+      license: GPL-3.0-only OR OFL-1.1
+    """
+  expect run("--unblock parts table MIT", parts) == CommandResult {
+    exit_code: 1,
+    stdout: """
+      Candidate licenses for lantern:
+        MIT  blocked
 
-        Unknown licenses, which the table doesn't have:
-          OFL-1.1, in fonts
+      Unknown licenses, which the table doesn't have:
+        OFL-1.1, in fonts
 
-        MIT is blocked by 1 component:
-          runtime, under GPL-3.0-only OR GPL-2.0-only WITH Classpath-exception-2.0
-            GPL-3.0-only imposes gpl3-copyleft: release the whole work under GPL version 3
-              lantern -copied-> runtime
-            GPL-2.0-only WITH Classpath-exception-2.0 imposes gpl2-copyleft-if-copied: release the work that it's copied into under GPL version 2
-              lantern -copied-> runtime
+      MIT is blocked by 1 component:
+        runtime, under GPL-3.0-only OR GPL-2.0-only WITH Classpath-exception-2.0
+          GPL-3.0-only imposes gpl3-copyleft: release the whole work under GPL version 3
+            lantern -copied-> runtime
+          GPL-2.0-only WITH Classpath-exception-2.0 imposes gpl2-copyleft-if-copied: release the work that it's copied into under GPL version 2
+            lantern -copied-> runtime
 
-        To unblock MIT, make 1 change:
-          change lantern -copied-> runtime to linked
-            because of runtime
+      To unblock MIT, make 1 change:
+        change lantern -copied-> runtime to linked
+          because of runtime
 
-        With these changes, MIT would be undecided, because it depends on an unknown license in:
-          fonts, under GPL-3.0-only OR OFL-1.1
+      With these changes, MIT would be undecided, because it depends on an unknown license in:
+        fonts, under GPL-3.0-only OR OFL-1.1
 
-        """,
-    }
-  })
+      """,
+  }
 }
 
 test "a plan can leave a shared component just one alternative" with scenarios {
-  with_example(() => {
-    write_file(
-      "parts",
-      """
-        product lantern
-          linked: viewer
-          copied: editor
-        component viewer
-          license: Closed
-          linked: core
-        component editor
-          license: Closed
-          copied: core
-        component core
-          license: Source-1.0 OR Relink-1.0
-        """,
-    )
-    write_file(
-      "table",
-      """
-        obligation share-source
-          means: publish the source that it's copied into
-          passes: copied
-        obligation allow-relinking
-          means: let users swap the library
-          passes: linked
-        license Source-1.0
-          imposes: share-source
-        license Relink-1.0
-          imposes: allow-relinking
-        license Closed
-          imposes: nothing
-          conflicts: share-source, allow-relinking
-        """,
-    )
-    expect run_command("--unblock parts table Closed") == CommandResult {
-      exit_code: 1,
-      stdout: """
-        Candidate licenses for lantern:
-          Closed  blocked
+  parts = """
+    product lantern
+      linked: viewer
+      copied: editor
+    component viewer
+      license: Closed
+      linked: core
+    component editor
+      license: Closed
+      copied: core
+    component core
+      license: Source-1.0 OR Relink-1.0
+    """
+  lawyers_table = """
+    obligation share-source
+      means: publish the source that it's copied into
+      passes: copied
+    obligation allow-relinking
+      means: let users swap the library
+      passes: linked
+    license Source-1.0
+      imposes: share-source
+    license Relink-1.0
+      imposes: allow-relinking
+    license Closed
+      imposes: nothing
+      conflicts: share-source, allow-relinking
+    """
+  expect run("--unblock parts table Closed", parts, lawyers_table) == CommandResult {
+    exit_code: 1,
+    stdout: """
+      Candidate licenses for lantern:
+        Closed  blocked
 
-        Closed is blocked by 1 component:
-          core, under Source-1.0 OR Relink-1.0
-            Source-1.0 imposes share-source: publish the source that it's copied into
-              lantern -copied-> editor -copied-> core
-            Relink-1.0 imposes allow-relinking: let users swap the library
-              lantern -linked-> viewer -linked-> core
+      Closed is blocked by 1 component:
+        core, under Source-1.0 OR Relink-1.0
+          Source-1.0 imposes share-source: publish the source that it's copied into
+            lantern -copied-> editor -copied-> core
+          Relink-1.0 imposes allow-relinking: let users swap the library
+            lantern -linked-> viewer -linked-> core
 
-        To unblock Closed, make 1 change:
-          drop lantern -linked-> viewer
-            because of core
-          No longer in the product: viewer
+      To unblock Closed, make 1 change:
+        drop lantern -linked-> viewer
+          because of core
+        No longer in the product: viewer
 
-        With these changes, Closed would work.
-          Take these alternatives:
-            core under Relink-1.0
+      With these changes, Closed would work.
+        Take these alternatives:
+          core under Relink-1.0
 
-        """,
-    }
-  })
+      """,
+  }
 }
 
 test "a clash inside a component only shows once it's listed as a product" with scenarios {
   contents =
     " copied: runtime\ncomponent runtime\n license: GPL-2.0-only WITH Classpath-exception-2.0"
-  with_example(() => {
-    write_file(
-      "parts",
-      "product app\n copied: lib\ncomponent lib\n license: Apache-2.0\n{contents}",
-    )
-    printed = run_command("--unblock parts table MIT").stdout
-    expect printed.contains("change app -copied-> lib to linked\n")
-    expect printed.contains("With these changes, MIT would work.\n")
+  parts = "product app\n copied: lib\ncomponent lib\n license: Apache-2.0\n{contents}"
+  printed = run("--unblock parts table MIT", parts).stdout
+  expect printed.contains("change app -copied-> lib to linked\n")
+  expect printed.contains("With these changes, MIT would work.\n")
 
-    write_file("parts", "product lib\n{contents}")
-    expect run_command("parts table Apache-2.0").stdout
-      .contains("Apache-2.0 is blocked by 1 component:\n  runtime, ")
-  })
+  expect run("parts table Apache-2.0", "product lib\n{contents}").stdout
+    .contains("Apache-2.0 is blocked by 1 component:\n  runtime, ")
 }
 
 // ## Preferences
 
-// The table is the example's, with one more license.
-fn with_parts(parts: Str, scene: fn()) {
-  with_example(() => {
-    write_file("parts", parts)
-    write_file("table", concat([lawyers_table, "\nlicense Zlib\n  imposes: nothing\n"]))
-    scene()
-  })
-}
+const zlib_table: List<u8> = concat([example_table, "\nlicense Zlib\n  imposes: nothing\n"])
 
 const mixed_parts = """
   product lantern
@@ -791,8 +706,8 @@ const mixed_parts = """
   """
 
 test "a preferred license is taken for each candidate" with scenarios {
-  with_parts(mixed_parts, () => {
-    expect run_command("--prefer MIT parts table MIT GPL-3.0-only") == CommandResult {
+  expect run("--prefer MIT parts table MIT GPL-3.0-only", mixed_parts, zlib_table)
+    == CommandResult {
       stdout: """
         Candidate licenses for lantern:
           MIT           works
@@ -818,7 +733,6 @@ test "a preferred license is taken for each candidate" with scenarios {
 
         """,
     }
-  })
 }
 
 test "a plan's promise follows the preferences" with scenarios {
@@ -836,87 +750,83 @@ test "a plan's promise follows the preferences" with scenarios {
     component timer
       license: Apache-2.0 OR Zlib
     """
-  with_parts(parts, () => {
-    expect run_command("--unblock --prefer MIT parts table MIT") == CommandResult {
-      exit_code: 1,
-      stdout: """
-        Candidate licenses for lantern:
-          MIT  blocked
+  expect run("--unblock --prefer MIT parts table MIT", parts, zlib_table) == CommandResult {
+    exit_code: 1,
+    stdout: """
+      Candidate licenses for lantern:
+        MIT  blocked
 
-        MIT is blocked by 2 components:
-          runtime, under GPL-2.0-only WITH Classpath-exception-2.0
-            GPL-2.0-only WITH Classpath-exception-2.0 imposes gpl2-copyleft-if-copied: release the work that it's copied into under GPL version 2
-              lantern -copied-> storage -copied-> runtime
-          glyphs, under GPL-3.0-only
-            GPL-3.0-only imposes gpl3-copyleft: release the whole work under GPL version 3
-              lantern -linked-> glyphs
+      MIT is blocked by 2 components:
+        runtime, under GPL-2.0-only WITH Classpath-exception-2.0
+          GPL-2.0-only WITH Classpath-exception-2.0 imposes gpl2-copyleft-if-copied: release the work that it's copied into under GPL version 2
+            lantern -copied-> storage -copied-> runtime
+        glyphs, under GPL-3.0-only
+          GPL-3.0-only imposes gpl3-copyleft: release the whole work under GPL version 3
+            lantern -linked-> glyphs
 
-        To unblock MIT, make 2 changes:
-          change lantern -copied-> storage to linked
-            because of runtime
-          drop lantern -linked-> glyphs
-            because of glyphs
-          No longer in the product: glyphs
+      To unblock MIT, make 2 changes:
+        change lantern -copied-> storage to linked
+          because of runtime
+        drop lantern -linked-> glyphs
+          because of glyphs
+        No longer in the product: glyphs
 
-        With these changes, MIT would work.
-          Take these alternatives:
-            storage under MIT
-            timer under Apache-2.0
-          Meet these obligations:
-            keep-notice: ship the copyright and license notices
-              from storage, runtime, timer
-            patent-terms: accept the patent termination clause
-              from timer
+      With these changes, MIT would work.
+        Take these alternatives:
+          storage under MIT
+          timer under Apache-2.0
+        Meet these obligations:
+          keep-notice: ship the copyright and license notices
+            from storage, runtime, timer
+          patent-terms: accept the patent termination clause
+            from timer
 
-        """,
-    }
-  })
+      """,
+  }
 }
 
 test "a preference has to be a single license that the table has" with scenarios {
-  with_parts(mixed_parts, () => {
-    expect run_command("--prefer MIT --prefer MTI parts table MIT")
-      == refused("preferred license 'MTI' is unknown: the table doesn't have it")
-    expect run_command("--prefer 'MIT WITH x' parts table MIT")
-      == refused("preferred license 'MIT WITH x' is unknown: the table doesn't have it")
-    expect run_command("--prefer 'MIT OR Zlib' parts table MIT")
-      == refused("preferred license 'MIT OR Zlib': expected a single license, with no AND or OR")
-    expect run_command("--prefer '' parts table MIT")
-      == refused("preferred license '': a license is missing")
-    expect run_command("--prefer 'MIT\u{1b}' parts table MIT")
-      == refused("a preferred license has a control character")
-  })
+  expect run("--prefer MIT --prefer MTI parts table MIT", mixed_parts, zlib_table)
+    == refused("preferred license 'MTI' is unknown: the table doesn't have it")
+  expect run("--prefer 'MIT WITH x' parts table MIT", mixed_parts, zlib_table)
+    == refused("preferred license 'MIT WITH x' is unknown: the table doesn't have it")
+  expect run("--prefer 'MIT OR Zlib' parts table MIT", mixed_parts, zlib_table)
+    == refused("preferred license 'MIT OR Zlib': expected a single license, with no AND or OR")
+  expect run("--prefer '' parts table MIT", mixed_parts, zlib_table)
+    == refused("preferred license '': a license is missing")
+  expect run("--prefer 'MIT\u{1b}' parts table MIT", mixed_parts, zlib_table)
+    == refused("a preferred license has a control character")
 }
 
 test "the help describes preferences" with scenarios {
-  with_example(() => {
-    help = run_command("--help").stdout
-    expect help.contains("--prefer LICENSE") and help.contains("earliest on the command line")
-  })
+  help = run("--help").stdout
+  expect help.contains("--prefer LICENSE") and help.contains("earliest on the command line")
 }
 
 test "the earliest preference wins, and naming one twice does no harm" with scenarios {
-  with_parts(mixed_parts, () => {
-    expect run_command("--prefer Zlib --prefer Apache-2.0 --prefer Zlib parts table MIT")
-      == CommandResult {
-        stdout: """
-          Candidate licenses for lantern:
-            MIT  works
+  expect run(
+    "--prefer Zlib --prefer Apache-2.0 --prefer Zlib parts table MIT",
+    mixed_parts,
+    zlib_table,
+  )
+    == CommandResult {
+      stdout: """
+        Candidate licenses for lantern:
+          MIT  works
 
-          MIT works.
-            Take these alternatives:
-              parser under Apache-2.0
-              timer under Apache-2.0
-              hash under Zlib
-            Meet these obligations:
-              keep-notice: ship the copyright and license notices
-                from parser, timer
-              patent-terms: accept the patent termination clause
-                from parser, timer
+        MIT works.
+          Take these alternatives:
+            parser under Apache-2.0
+            timer under Apache-2.0
+            hash under Zlib
+          Meet these obligations:
+            keep-notice: ship the copyright and license notices
+              from parser, timer
+            patent-terms: accept the patent termination clause
+              from parser, timer
 
-          """,
-      }
-  })
+        """,
+    }
 }
 
 test "a preference applies to each OR that offers it by itself" with scenarios {
@@ -932,27 +842,25 @@ test "a preference applies to each OR that offers it by itself" with scenarios {
     component twice
       license: (Apache-2.0 OR MIT) AND (Zlib OR MIT)
     """
-  with_parts(parts, () => {
-    expect run_command("--prefer mit parts table Apache-2.0") == CommandResult {
-      stdout: """
-        Candidate licenses for lantern:
-          Apache-2.0  works
+  expect run("--prefer mit parts table Apache-2.0", parts, zlib_table) == CommandResult {
+    stdout: """
+      Candidate licenses for lantern:
+        Apache-2.0  works
 
-        Apache-2.0 works.
-          Take these alternatives:
-            idents under MIT AND Zlib
-            nested under Mit
-            bundle under Apache-2.0
-            twice under MIT
-          Meet these obligations:
-            keep-notice: ship the copyright and license notices
-              from idents, nested, bundle, twice
-            patent-terms: accept the patent termination clause
-              from bundle
+      Apache-2.0 works.
+        Take these alternatives:
+          idents under MIT AND Zlib
+          nested under Mit
+          bundle under Apache-2.0
+          twice under MIT
+        Meet these obligations:
+          keep-notice: ship the copyright and license notices
+            from idents, nested, bundle, twice
+          patent-terms: accept the patent termination clause
+            from bundle
 
-        """,
-    }
-  })
+      """,
+  }
 }
 
 const copyleft_parts = """
@@ -965,8 +873,8 @@ const copyleft_parts = """
   """
 
 test "a license with an exception isn't the license that's preferred" with scenarios {
-  with_parts(copyleft_parts, () => {
-    expect run_command("--prefer GPL-2.0-only parts table GPL-2.0-only") == CommandResult {
+  expect run("--prefer GPL-2.0-only parts table GPL-2.0-only", copyleft_parts, zlib_table)
+    == CommandResult {
       stdout: """
         Candidate licenses for lantern:
           GPL-2.0-only  works
@@ -983,50 +891,51 @@ test "a license with an exception isn't the license that's preferred" with scena
 
         """,
     }
-  })
 }
 
 test "a preferred license may have an exception, or be offered by no component" with scenarios {
-  with_parts(copyleft_parts, () => {
-    expect run_command(
-      "--prefer GPL-3.0-only --prefer 'GPL-2.0-only WITH Classpath-exception-2.0' parts table GPL-2.0-only"
-    )
-      == CommandResult {
-        stdout: """
-          Candidate licenses for lantern:
-            GPL-2.0-only  works
+  expect run(
+    "--prefer GPL-3.0-only --prefer 'GPL-2.0-only WITH Classpath-exception-2.0' parts table GPL-2.0-only",
+    copyleft_parts,
+    zlib_table,
+  )
+    == CommandResult {
+      stdout: """
+        Candidate licenses for lantern:
+          GPL-2.0-only  works
 
-          GPL-2.0-only works.
-            Take these alternatives:
-              runtime under GPL-2.0-only WITH Classpath-exception-2.0
-              glyphs under MIT
-            Meet these obligations:
-              keep-notice: ship the copyright and license notices
-                from runtime, glyphs
+        GPL-2.0-only works.
+          Take these alternatives:
+            runtime under GPL-2.0-only WITH Classpath-exception-2.0
+            glyphs under MIT
+          Meet these obligations:
+            keep-notice: ship the copyright and license notices
+              from runtime, glyphs
 
-          """,
-      }
-  })
+        """,
+    }
 }
 
 test "a preferred license that would clash is passed over, for just that candidate" with scenarios {
-  with_parts(mixed_parts, () => {
-    printed = run_command("--prefer Apache-2.0 --prefer Zlib parts table GPL-2.0-only MIT").stdout
-    expect printed.contains("""
-      GPL-2.0-only works.
-        Take these alternatives:
-          parser under MIT
-          timer under MIT
-          hash under Zlib
-      """)
-    expect printed.contains("""
-      MIT works.
-        Take these alternatives:
-          parser under Apache-2.0
-          timer under Apache-2.0
-          hash under Apache-2.0
-      """)
-  })
+  printed = run(
+    "--prefer Apache-2.0 --prefer Zlib parts table GPL-2.0-only MIT",
+    mixed_parts,
+    zlib_table,
+  ).stdout
+  expect printed.contains("""
+    GPL-2.0-only works.
+      Take these alternatives:
+        parser under MIT
+        timer under MIT
+        hash under Zlib
+    """)
+  expect printed.contains("""
+    MIT works.
+      Take these alternatives:
+        parser under Apache-2.0
+        timer under Apache-2.0
+        hash under Apache-2.0
+    """)
 }
 
 test "a preference is read as a candidate is" with scenarios {
@@ -1034,8 +943,6 @@ test "a preference is read as a candidate is" with scenarios {
     "gpl-2.0-only with classpath-exception-2.0",
     " (GPL-2.0-only\u{a0}WITH  Classpath-exception-2.0)",
   )
-  with_parts(copyleft_parts, () => {
-    expect run_command("parts table MIT --prefer '{spelling}'").stdout
-      .contains("    runtime under GPL-2.0-only WITH Classpath-exception-2.0\n")
-  })
+  expect run("parts table MIT --prefer '{spelling}'", copyleft_parts, zlib_table).stdout
+    .contains("    runtime under GPL-2.0-only WITH Classpath-exception-2.0\n")
 }
