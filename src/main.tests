@@ -68,13 +68,45 @@ test "the report has a chain for each clash, and the alternatives that work" wit
   }
 }
 
+test "a clash shows the shortest chain that carries it, and no license that could be avoided"
+    with scenarios {
+  parts = """
+    product lantern
+      build-only: codec
+      linked: player, mixer
+    component player
+      license: MIT
+      copied: mixer
+    component mixer
+      license: MIT
+      copied: codec
+      linked: player
+    component codec
+      license: (GPL-2.0-only OR MIT) AND GPL-3.0-only
+    """
+  expect run("parts table MIT", parts) == CommandResult {
+    exit_code: 1,
+    stdout: """
+      Candidate licenses for lantern:
+        MIT  blocked
+
+      MIT is blocked by 1 component:
+        codec, under (GPL-2.0-only OR MIT) AND GPL-3.0-only
+          GPL-3.0-only imposes gpl3-copyleft: release the whole work under GPL version 3
+            lantern -linked-> mixer -copied-> codec
+
+      """,
+  }
+}
+
+// ## Unknown licenses
+
 test "an unknown license is reported even where the verdict doesn't depend on it" with scenarios {
   (offer, verdict) =
     each(("MIT OR Mystery", "MIT works"), ("GPL-3.0-only AND Mystery", "MIT is blocked"))
-  parts = "product app\n linked: lib\ncomponent lib\n license: {offer}"
-  printed = run("parts table MIT", parts).stdout
+  printed = run("parts table MIT", linking_glyphs(offer)).stdout
   expect printed.contains(verdict)
-  expect printed.contains("Unknown licenses, which the table doesn't have:\n  Mystery, in lib\n")
+  expect printed.contains("Unknown licenses, which the table doesn't have:\n  Mystery, in glyphs\n")
 }
 
 test "an unknown license or exception leaves a candidate undecided" with scenarios {
@@ -91,6 +123,30 @@ test "an unknown license or exception leaves a candidate undecided" with scenari
 
       MIT is undecided, because it depends on an unknown license in:
         tool, under Odd OR MIT WITH x OR Odd
+
+      """,
+  }
+}
+
+test "a name with punctuation is listed bare, but has parentheses beside an OR" with scenarios {
+  parts = """
+    product lantern
+      build-only: packer
+    component packer
+      license: (Apache License, Version 2.0) OR MIT WITH Font-exception-2.0
+    """
+  expect run("parts table MIT", parts) == CommandResult {
+    exit_code: 1,
+    stdout: """
+      Candidate licenses for lantern:
+        MIT  undecided
+
+      Unknown licenses, which the table doesn't have:
+        Apache License, Version 2.0, in packer
+        MIT WITH Font-exception-2.0, in packer
+
+      MIT is undecided, because it depends on an unknown license in:
+        packer, under (Apache License, Version 2.0) OR MIT WITH Font-exception-2.0
 
       """,
   }
@@ -128,4 +184,18 @@ test "bad input gets a message and no report" with scenarios {
     == refused("candidate 'A OR B': expected a single license, with no AND or OR")
   expect run("parts table 'A\u{1b}'") == refused("a candidate has a control character")
   expect run("parts table").exit_code == 2
+}
+
+test "a component that no chain leads to is refused, even if it includes another" with scenarios {
+  parts = """
+    product lantern
+      linked: parser
+    component parser
+      license: MIT
+    component glyphs
+      license: GPL-3.0-only
+      linked: parser
+    """
+  expect run("parts table MIT", parts)
+    == refused("parts:5: nothing in the product includes 'glyphs'")
 }

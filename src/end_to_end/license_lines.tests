@@ -16,26 +16,26 @@ test "a comment can't hide a clash" with scenarios {
 
 test "a license that's set off by punctuation can't be lost in an alternative" with scenarios {
   offer = each("MIT or Apache-2.0, and GPL-3.0-only", "MIT OR Apache-2.0; GPL-3.0-only")
-  parts = "product app\n linked: lib\ncomponent lib\n license: {offer}"
+  parts = linking_glyphs(offer)
   expect run("parts table MIT", parts)
-    == refused("parts:4: {expression.SyntaxError.doubtful_or.message}")
+    == refused("parts:5: {expression.SyntaxError.doubtful_or.message}")
 }
 
 test "'or later' isn't an alternative, so it can't hide a clash" with scenarios {
-  parts = "product app\n linked: lib\ncomponent lib\n license: Apache-2.0 or later AND GPL-3.0-only"
+  parts = linking_glyphs("Apache-2.0 or later AND GPL-3.0-only")
   expect run("parts table MIT", parts) == CommandResult {
     exit_code: 1,
     stdout: """
-      Candidate licenses for app:
+      Candidate licenses for lantern:
         MIT  blocked
 
       Unknown licenses, which the table doesn't have:
-        Apache-2.0 or later, in lib
+        Apache-2.0 or later, in glyphs
 
       MIT is blocked by 1 component:
-        lib, under Apache-2.0 or later AND GPL-3.0-only
+        glyphs, under Apache-2.0 or later AND GPL-3.0-only
           GPL-3.0-only imposes gpl3-copyleft: release the whole work under GPL version 3
-            app -linked-> lib
+            lantern -linked-> glyphs
 
       """,
   }

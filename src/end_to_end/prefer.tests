@@ -183,6 +183,39 @@ test "a preferred license that would clash is passed over, for just that candida
     """)
 }
 
+test "a preference that is passed over adds no obligation, and gets no remark" with scenarios {
+  parts = """
+    product lantern
+      linked: parser
+    component parser
+      license: MIT OR Apache-2.0
+    """
+  expect run("--prefer Apache-2.0 parts table GPL-2.0-only MIT", parts) == CommandResult {
+    stdout: """
+      Candidate licenses for lantern:
+        GPL-2.0-only  works
+        MIT           works
+
+      GPL-2.0-only works.
+        Take these alternatives:
+          parser under MIT
+        Meet these obligations:
+          keep-notice: ship the copyright and license notices
+            from parser
+
+      MIT works.
+        Take these alternatives:
+          parser under Apache-2.0
+        Meet these obligations:
+          keep-notice: ship the copyright and license notices
+            from parser
+          patent-terms: accept the patent termination clause
+            from parser
+
+      """,
+  }
+}
+
 test "a plan's promise follows the preferences" with scenarios {
   parts = """
     product lantern

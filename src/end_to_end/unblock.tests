@@ -315,6 +315,54 @@ test "a plan can leave a shared component just one alternative" with scenarios {
   }
 }
 
+test "a build-only inclusion is only dropped if an obligation passes through it" with scenarios {
+  parts = """
+    product lantern
+      build-only: packer, linter
+      linked: timer
+    component packer
+      license: Open
+      build-only: signer
+    component signer
+      license: Paid
+    component linter
+      license: Open
+      linked: signer
+    component timer
+      license: Paid
+    """
+  lawyers_table = """
+    obligation fee
+      means: pay for each build
+      passes: build-only
+    license Paid
+      imposes: fee
+    license Open
+      imposes: nothing
+      conflicts: fee
+    """
+  expect run("--unblock parts table Open", parts, lawyers_table) == CommandResult {
+    exit_code: 1,
+    stdout: """
+      Candidate licenses for lantern:
+        Open  blocked
+
+      Open is blocked by 1 component:
+        signer, under Paid
+          Paid imposes fee: pay for each build
+            lantern -build-only-> packer -build-only-> signer
+
+      To unblock Open, make 1 change:
+        drop lantern -build-only-> packer
+          because of signer
+        No longer in the product: packer
+
+      With these changes, Open would work.
+
+      """,
+  }
+}
+
 test "a clash inside a component only shows once it's listed as a product" with scenarios {
   contents =
     " copied: runtime\ncomponent runtime\n license: GPL-2.0-only WITH Classpath-exception-2.0"
