@@ -1,3 +1,5 @@
+import ./helpers { refusal }
+
 test "entries are read past comments, blank lines, a byte-order mark and CR LF" {
   expect parse("\u{feff}# note\r\ncomponent C# kit\r\n\r\n  # note\r\n\tlinked : org:a \r\n") == [
     Entry {
@@ -11,28 +13,20 @@ test "entries are read past comments, blank lines, a byte-order mark and CR LF" 
 
 expect parse("component a\n license: A\u{a0}OR B")[0].fields[0].value == "A OR B"
 
-fn refusal(action: fn() fails Mistake) -> Text {
-  action() catch mistake { return "{mistake.line}: {mistake.message}" }
-  "accepted"
-}
-
-fn parse_refusal(text: Str) -> Text {
-  refusal(() => { _ = parse(text) })
-}
-
 test "a malformed line is refused" {
-  expect parse_refusal("  a: b") == "1: a field needs a heading above it"
-  expect parse_refusal("component") == "1: expected a name after 'component'"
-  expect parse_refusal("component a\nlinked: b") == "2: a field has to be indented"
-  expect parse_refusal("component a\n linked b") == "2: an indented line has to be 'field: value'"
-  expect parse_refusal("component a\n linked: ") == "2: 'linked' has no value"
-  expect parse_refusal("component a\u{1b}[2J") == "1: the line has a control character"
+  expect refusal(() => parse("  a: b")) == "1: a field needs a heading above it"
+  expect refusal(() => parse("component")) == "1: expected a name after 'component'"
+  expect refusal(() => parse("component a\nlinked: b")) == "2: a field has to be indented"
+  expect refusal(() => parse("component a\n linked b"))
+    == "2: an indented line has to be 'field: value'"
+  expect refusal(() => parse("component a\n linked: ")) == "2: 'linked' has no value"
+  expect refusal(() => parse("component a\u{1b}[2J")) == "1: the line has a control character"
 }
 
 test "a comment can't swallow what an editor shows as the next line" {
   line_break = each("\r", "\u{b}", "\u{c}", "\u{85}", "\u{2028}", "\u{2029}")
   indent = each("", " ")
-  expect parse_refusal("product app\n{indent}# note{line_break} linked: lib\n")
+  expect refusal(() => parse("product app\n{indent}# note{line_break} linked: lib\n"))
     == "2: the line has a control character"
 }
 
@@ -45,8 +39,8 @@ test "a line break is ignored around a line's text, but can't begin an indent" {
   mark = each("\r", "\u{b}", "\u{c}", "\u{85}", "\u{2028}", "\u{2029}")
   expect parse("{mark}product app{mark}\n {mark}linked: lib{mark}")
     == parse("product app\n linked: lib")
-  expect parse_refusal("product app\n{mark} linked: lib") == "2: a field has to be indented"
-  expect parse_refusal("product app\n{mark} # component a\n linked: lib")
+  expect refusal(() => parse("product app\n{mark} linked: lib")) == "2: a field has to be indented"
+  expect refusal(() => parse("product app\n{mark} # component a\n linked: lib"))
     == "3: this field's heading, on line 2, is commented out"
 }
 
@@ -54,14 +48,14 @@ test "a list may take several lines" {
   entry = parse("component a\n linked: b, c\n copied: d,\n linked: e")[0]
   expect entry.items("linked").map(item => "{item.line} {item.value}") == ["2 b", "2 c", "4 e"]
   expect entry.items("other").is_empty()
-  expect refusal(() => { _ = entry.items("copied") }) == "3: the list has an empty item"
+  expect refusal(() => entry.items("copied")) == "3: the list has an empty item"
 }
 
 test "a missing, repeated or misspelled field is refused" {
   entry = parse("component a\n x: 1\n y: 2\n y: 3")[0]
   expect entry.single("x").value == "1"
-  expect refusal(() => { _ = entry.single("y") }) == "4: 'a' has a second 'y' line"
-  expect refusal(() => { _ = entry.single("z") }) == "1: 'a' has no 'z' line"
+  expect refusal(() => entry.single("y")) == "4: 'a' has a second 'y' line"
+  expect refusal(() => entry.single("z")) == "1: 'a' has no 'z' line"
   expect refusal(() => entry.allow_only(["x", "y"])) == "accepted"
   expect refusal(() => entry.allow_only(["x", "z"]))
     == "3: 'y' isn't one of this entry's fields: x, z"
@@ -129,12 +123,12 @@ fn expect_fields_stay_put(lines: [Line]) {
     if line is not :field { continue }
 
     owner = lines[..at].find_last_where(above => above is :heading | :commented_out(_, _)) else {
-      expect parse_refusal(text) == "{at + 1}: a field needs a heading above it"
+      expect refusal(() => parse(text)) == "{at + 1}: a field needs a heading above it"
       return
     }
 
     edit entry = expected.first_where(listed => listed.line == owner + 1) else {
-      expect parse_refusal(text)
+      expect refusal(() => parse(text))
         == "{at + 1}: this field's heading, on line {owner + 1}, is commented out"
       return
     }

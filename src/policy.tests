@@ -1,3 +1,5 @@
+import ./helpers { refusal }
+
 const sample = """
   license Open
     imposes: nothing
@@ -42,28 +44,24 @@ test "a name matches in any case, and nothing else is guessed" {
   expect parse(sample).terms(each("MIT", "Shared+", "Open WITH Linking", "Linking")) is none
 }
 
-fn refusal(text: Str) -> Text {
-  _ = parse(text) catch mistake { return "{mistake.line}: {mistake.message}" }
-  "accepted"
-}
-
 test "a mistake in an obligation is refused" {
   start = "obligation o\n means: x\n"
-  expect refusal("duty o") == "1: expected 'obligation NAME' or 'license NAME'"
-  expect refusal(start) == "1: 'o' has no 'passes' line"
-  expect refusal("obligation o\n passes: linked") == "1: 'o' has no 'means' line"
-  expect refusal("{start} passes: static") == "3: 'static' isn't copied, linked or build-only"
-  expect refusal("{start} passes: linked\nobligation o") == "4: 'o' is listed twice"
-  expect refusal("obligation nothing") == "1: an obligation can't be named 'nothing'"
+  expect refusal(() => parse("duty o")) == "1: expected 'obligation NAME' or 'license NAME'"
+  expect refusal(() => parse(start)) == "1: 'o' has no 'passes' line"
+  expect refusal(() => parse("obligation o\n passes: linked")) == "1: 'o' has no 'means' line"
+  expect refusal(() => parse("{start} passes: static"))
+    == "3: 'static' isn't copied, linked or build-only"
+  expect refusal(() => parse("{start} passes: linked\nobligation o")) == "4: 'o' is listed twice"
+  expect refusal(() => parse("obligation nothing")) == "1: an obligation can't be named 'nothing'"
 }
 
 test "a mistake in a license is refused" {
   start = "license A\n imposes: nothing\n"
-  expect refusal("license A") == "1: 'A' has no 'imposes' line"
-  expect refusal("license A OR B") == "1: expected a single license, with no AND or OR"
-  expect refusal("license A\n imposes: o") == "2: no obligation is named 'o'"
-  expect refusal("{start} conflicts: o") == "3: no obligation is named 'o'"
-  expect refusal("{start} conflict: o")
+  expect refusal(() => parse("license A")) == "1: 'A' has no 'imposes' line"
+  expect refusal(() => parse("license A OR B")) == "1: expected a single license, with no AND or OR"
+  expect refusal(() => parse("license A\n imposes: o")) == "2: no obligation is named 'o'"
+  expect refusal(() => parse("{start} conflicts: o")) == "3: no obligation is named 'o'"
+  expect refusal(() => parse("{start} conflict: o"))
     == "3: 'conflict' isn't one of this entry's fields: imposes, conflicts"
-  expect refusal("{start}license a\n imposes: nothing") == "3: 'a' is listed twice"
+  expect refusal(() => parse("{start}license a\n imposes: nothing")) == "3: 'a' is listed twice"
 }
