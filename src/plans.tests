@@ -1,28 +1,4 @@
-const lawyers_table = """
-  obligation strong
-    means: share the whole work
-    passes: copied, linked
-  obligation weak
-    means: share what was copied
-    passes: copied
-  obligation relink
-    means: let users swap the library
-    passes: linked
-  obligation fee
-    means: pay for the tool
-    passes: build-only
-  license Open
-    imposes: nothing
-    conflicts: strong, weak, relink, fee
-  license Strong
-    imposes: strong
-  license Weak
-    imposes: weak
-  license Relink
-    imposes: relink
-  license Paid
-    imposes: fee
-  """
+import ./helpers { sample_policy }
 
 // A semicolon starts a new field.
 fn routes_of(own: Str, components: [Str]) -> Routes {
@@ -31,7 +7,7 @@ fn routes_of(own: Str, components: [Str]) -> Routes {
 }
 
 fn plan_for(routes: Routes, candidate: Str = "Open") -> Plan? {
-  parsed = policy.parse(lawyers_table)
+  parsed = sample_policy()
   make(routes.product, parsed, [], findings.assess(routes, parsed, [], candidate))
 }
 

@@ -1,15 +1,4 @@
-const lawyers_table = """
-  obligation strong
-    means: share the whole work
-    passes: copied, linked
-  obligation weak
-    means: share what was copied
-    passes: copied
-  license Weak
-    imposes: weak
-  license Strong
-    imposes: strong
-  """
+import ./helpers { sample_policy }
 
 test "what blocks follows the product's own inclusions as they're replaced" {
   components = product.parse("""
@@ -24,7 +13,7 @@ test "what blocks follows the product's own inclusions as they're replaced" {
     component odd
       license: Strong OR Mystery
     """)
-  parsed = policy.parse(lawyers_table)
+  parsed = sample_policy()
   conflicts = Set<Text>.of(["strong", "weak"])
   var trial = Trial(Case { declared: components, policy: parsed, conflicts })
   expect trial.blocking_with([Inclusion { how: :copied, child: 1 }]) == [1, 2]

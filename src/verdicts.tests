@@ -1,21 +1,4 @@
-const lawyers_table = """
-  obligation strong
-    means: share the whole work
-    passes: copied, linked
-  obligation weak
-    means: share what was copied
-    passes: copied
-  license Open
-    imposes: nothing
-    conflicts: strong, weak
-  license Weak
-    imposes: weak
-  license Strong
-    imposes: strong
-    conflicts: nothing
-  license Strong WITH Linking
-    imposes: weak
-  """
+import ./helpers { sample_policy }
 
 // The product includes `outer`, which includes `inner`, which makes the offer.
 fn verdict(outer: Str, inner: Str, offer: Str, candidate: Str = "Open") -> Verdict {
@@ -28,7 +11,7 @@ fn verdict(outer: Str, inner: Str, offer: Str, candidate: Str = "Open") -> Verdi
     component inner
       license: {offer}
     """)
-  judge(Routes(components), policy.parse(lawyers_table), [], candidate)
+  judge(Routes(components), sample_policy(), [], candidate)
 }
 
 test "how each component is included decides how far an obligation is carried" {
