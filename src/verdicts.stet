@@ -1,5 +1,7 @@
 // Decides whether a product can be released under a candidate license.
-import ./alternatives { are_mentioned, are_unavoidable, avoid, heeds, is_alternative, suffice }
+import ./alternatives {
+  are_mentioned, are_unavoidable, avoid, heeds_unbarred, is_alternative, suffice,
+}
 import ./expression { Expression, License }
 import ./policy { Obligation, Policy }
 import ./product { Id, Inclusion, Product }
@@ -214,13 +216,9 @@ spec fn Question.is_safe(self, choice: Choice) -> Bool {
 
 // A preferred license is only passed over for an earlier one, or if it isn't known and clear.
 spec fn Question.heeds_preferences(self, choice: Choice, offer: Expression) -> Bool {
-  every usable: List<License> {
-    if (every license in usable {
-      @policy.terms(license) is not none and @is_clear(choice.component, license)
-    }) {
-      heeds(choice.taken, offer, usable, @preferred)
-    }
-  }
+  heeds_unbarred(choice.taken, offer, license => {
+    @policy.terms(license) is none or not @is_clear(choice.component, license)
+  }, @preferred)
 }
 
 // The table says that the license imposes the obligation and that the candidate conflicts with it,
