@@ -35,35 +35,18 @@ fn take_best(
 
   var best: List<License>? = none, obstacles = List<License>()
   for at, part in parts {
-    invariant every license in obstacles { is_barred(license) }
-    invariant are_mentioned(obstacles, offer)
+    invariant are_own_and_barred(obstacles, offer, is_barred)
     invariant if best is some(taken) {
-      suffice(taken, offer)
-        and are_mentioned(taken, offer)
-        and is_alternative(taken, offer)
-        and every license in taken { not is_barred(license) }
+      // It's the pick of one part, and no part so far offers a better license by itself.
+      (any tried in parts { is_pick(taken, tried, is_barred, preferred) })
+        and every tried in parts[..at] { heeds(taken, tried, is_barred, preferred) }
     } else {
       every tried in parts[..at] { are_unavoidable(obstacles, tried) }
     }
 
-    // No part so far offers a better license by itself.
-    invariant if best is some(taken) {
-      every usable: List<License> {
-        if (every license in usable { not is_barred(license) }) {
-          (any tried in parts { heeds(taken, tried, usable, preferred) })
-            and every tried in parts[..at] { heeds_at_top(taken, tried, usable, preferred) }
-        }
-      }
-    } else {
-      every tried in parts[..at] {
-        every license: License {
-          if offers_alone(tried, license) { is_barred(license) }
-        }
-      }
-    }
-
     match avoid(part, is_barred, preferred) {
       :possible(taken) => {
+        proof pick_heeds(taken, part, is_barred, preferred)
         place = rank(taken, preferred)
         if place == 0 { return :possible(taken) }  // With no preferences, that's the first one.
         if best is not some(leader) or place < rank(leader, preferred) { best = taken }
@@ -87,18 +70,12 @@ fn take_all(
   var taken = List<License>(), obstacles = List<License>(), is_possible = true
   spec var pieces = List<List<License>>()  // What was taken from each part.
   for at, part in parts {
-    invariant every license in obstacles { is_barred(license) }
-    invariant every license in taken { not is_barred(license) }
+    invariant are_own_and_barred(obstacles, offer, is_barred)
     invariant every piece in pieces { piece.size <= Size.max_items() }
-    invariant are_mentioned(obstacles, offer) and are_mentioned(taken, offer)
     invariant if is_possible {
       pieces.size == at
         and taken == pieces.flat_map(piece => piece)
-        and (every done, tried in parts[..at] { is_alternative(pieces[done], tried) })
-        and (every done, tried in parts[..at] {
-          heeds_unbarred(pieces[done], tried, is_barred, preferred)
-        })
-        and every tried in parts[..at] { suffice(taken, tried) }
+        and every done, tried in parts[..at] { is_pick(pieces[done], tried, is_barred, preferred) }
     } else {
       are_unavoidable(obstacles, offer)
     }
@@ -134,37 +111,111 @@ spec fn is_outcome(
   preferred: [License],
 ) -> Bool {
   match attempt {
-    :possible(taken) => suffice(taken, offer)
-      and is_alternative(taken, offer)
-      and are_mentioned(taken, offer)
-      and heeds_unbarred(taken, offer, is_barred, preferred)
-      and every license in taken { not is_barred(license) }
-    :impossible(obstacles) => are_unavoidable(obstacles, offer)
-      and are_mentioned(obstacles, offer)
-      and (every license in obstacles { is_barred(license) })
-      and every license: License {
-        if offers_alone(offer, license) { is_barred(license) }
-      }
+    :possible(taken) => is_pick(taken, offer, is_barred, preferred)
+    :impossible(obstacles) =>
+      are_own_and_barred(obstacles, offer, is_barred) and are_unavoidable(obstacles, offer)
   }
 }
 
-// No OR passes over a preferred license that isn't barred, except for an earlier one. `heeds` is
-// given lists of such licenses, since the prover can't carry a recursive rule from one closure to
-// another, and the code and the claims of verdicts.stet each have their own.
-pub spec fn heeds_unbarred(
+spec fn are_own_and_barred(
+  licenses: [License],
+  offer: Expression,
+  is_barred: pure fn(Str) -> Bool,
+) -> Bool {
+  every license in licenses { offer.mentions(license) and is_barred(license) }
+}
+
+// These licenses aren't barred, and are one alternative that heeds the preferences.
+//
+// The prover can't carry a recursive rule from one closure to another, and verdicts.stet has one
+// for its code and one for its claims. So `is_alternative` is given a list of licenses that aren't
+// barred instead, and has to hold for every such list, including the empty one.
+pub spec fn is_pick(
   taken: [License],
   offer: Expression,
   is_barred: pure fn(Str) -> Bool,
   preferred: [License],
 ) -> Bool {
-  every usable: List<License> {
+  (every license in taken { not is_barred(license) }) and every usable: List<License> {
     if (every license in usable { not is_barred(license) }) {
-      heeds(taken, offer, usable, preferred)
+      is_alternative(taken, offer, usable, preferred)
     }
   }
 }
 
-// What an expression means: whether someone who follows these licenses may use the component.
+// These are the licenses of one alternative, with none added or left out: they come from one part
+// of each OR, and from every part of each AND. Each of those ORs heeds the preferences.
+spec fn is_alternative(
+  taken: [License],
+  offer: Expression,
+  usable: [License],
+  preferred: [License],
+) -> Bool {
+  // So an alternative is enough, and has no license from outside. That needs no claim elsewhere.
+  claim if result {
+    suffice(taken, offer) and every license in taken { offer.mentions(license) }
+  }
+
+  heeds(taken, offer, license => not usable.has(license), preferred) and match offer {
+    :license(license) => taken is [only] and only == license
+    :all_of(parts) => any pieces: List<List<License>> {
+      pieces.size == parts.size
+        and taken == pieces.flat_map(piece => piece)
+        and every at, part in parts { is_alternative(pieces[at], part, usable, preferred) }
+    }
+    :one_of(parts) => any part in parts { is_alternative(taken, part, usable, preferred) }
+  }
+}
+
+// If a preferred license is offered by itself and isn't barred, then it's all that is taken, or
+// else one that's preferred earlier is.
+spec fn heeds(
+  taken: [License],
+  offer: Expression,
+  is_barred: pure fn(Str) -> Bool,
+  preferred: [License],
+) -> Bool {
+  every license: License {
+    every place, wanted in preferred {
+      if offers_alone(offer, license)
+          and not is_barred(license)
+          and is_same_license(wanted, license) {
+        taken is [only] and any earlier in 0..=place { is_same_license(preferred[earlier], only) }
+      }
+    }
+  }
+}
+
+// An OR offers this license by itself, however its run of ORs is parenthesized.
+spec fn offers_alone(offer: Expression, wanted: License) -> Bool {
+  // So if an attempt is impossible, every such license is among its obstacles.
+  claim if result { satisfies([wanted], offer) }
+
+  match offer {
+    :license(license) => license == wanted
+    :all_of(_) => false
+    :one_of(parts) => any part in parts { offers_alone(part, wanted) }
+  }
+}
+
+// A pick heeds each license that isn't barred, since one of the lists has just that license.
+proof fn pick_heeds(
+  taken: [License],
+  offer: Expression,
+  is_barred: pure fn(Str) -> Bool,
+  preferred: [License],
+) {
+  require is_pick(taken, offer, is_barred, preferred)
+  claim heeds(taken, offer, is_barred, preferred)
+
+  prove every license: License {
+    if not is_barred(license) { is_alternative(taken, offer, [license], preferred) }
+  }
+}
+
+// ## What an expression means
+
+// Whether someone who follows these licenses may use the component.
 pub spec fn satisfies(followed: [License], offer: Expression) -> Bool {
   match offer {
     :license(license) => followed.has(license)
@@ -186,69 +237,6 @@ pub spec fn are_unavoidable(licenses: [License], offer: Expression) -> Bool {
     if satisfies(followed, offer) {
       any license in licenses { followed.has(license) }
     }
-  }
-}
-
-// None of these licenses comes from outside the expression.
-pub spec fn are_mentioned(licenses: [License], offer: Expression) -> Bool {
-  every license in licenses { offer.mentions(license) }
-}
-
-// These are the licenses of one alternative, with none added or left out: they come from one part
-// of each OR, and from every part of each AND.
-pub spec fn is_alternative(taken: [License], offer: Expression) -> Bool {
-  match offer {
-    :license(license) => taken is [only] and only == license
-    :all_of(parts) => any pieces: List<List<License>> {
-      pieces.size == parts.size
-        and taken == pieces.flat_map(piece => piece)
-        and every at, part in parts { is_alternative(pieces[at], part) }
-    }
-    :one_of(parts) => any part in parts { is_alternative(taken, part) }
-  }
-}
-
-// An OR offers this license by itself, however its run of ORs is parenthesized.
-spec fn offers_alone(offer: Expression, wanted: Str) -> Bool {
-  match offer {
-    :license(license) => license == wanted
-    :all_of(_) => false
-    :one_of(parts) => any part in parts { offers_alone(part, wanted) }
-  }
-}
-
-// If a preferred license is offered by itself and is usable, then it's all that is taken, or else
-// one that's preferred earlier is.
-spec fn heeds_at_top(
-  taken: [License],
-  offer: Expression,
-  usable: [License],
-  preferred: [License],
-) -> Bool {
-  every license in usable {
-    every place, wanted in preferred {
-      if offers_alone(offer, license) and is_same_license(wanted, license) {
-        taken is [only] and any earlier in 0..=place { is_same_license(preferred[earlier], only) }
-      }
-    }
-  }
-}
-
-// The preferences are heeded at each OR that the alternative goes through, however deep.
-pub spec fn heeds(
-  taken: [License],
-  offer: Expression,
-  usable: [License],
-  preferred: [License],
-) -> Bool {
-  heeds_at_top(taken, offer, usable, preferred) and match offer {
-    :license(license) => taken is [only] and only == license
-    :all_of(parts) => any pieces: List<List<License>> {
-      pieces.size == parts.size
-        and taken == pieces.flat_map(piece => piece)
-        and every at, part in parts { heeds(pieces[at], part, usable, preferred) }
-    }
-    :one_of(parts) => any part in parts { heeds(taken, part, usable, preferred) }
   }
 }
 

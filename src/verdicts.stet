@@ -1,7 +1,5 @@
 // Decides whether a product can be released under a candidate license.
-import ./alternatives {
-  are_mentioned, are_unavoidable, avoid, heeds_unbarred, is_alternative, suffice,
-}
+import ./alternatives { are_unavoidable, avoid, is_pick, suffice }
 import ./expression { Expression, License }
 import ./policy { Obligation, Policy }
 import ./product { Id, Inclusion, Product }
@@ -201,24 +199,20 @@ spec fn is_clear_in(
   }
 }
 
-// The chosen licenses are one of the component's own alternatives and are enough for it, and each
-// is known and clear.
+// The chosen licenses are one of the component's own alternatives, and each is known and clear. A
+// preferred license is only passed over for an earlier one, or if it isn't known and clear.
 spec fn Question.is_safe(self, choice: Choice) -> Bool {
   @offer(choice.component) is some(offer)
-    and are_mentioned(choice.taken, offer)
-    and suffice(choice.taken, offer)
-    and is_alternative(choice.taken, offer)
-    and @heeds_preferences(choice, offer)
-    and every license in choice.taken {
-      @policy.terms(license) is not none and @is_clear(choice.component, license)
-    }
+    and is_pick(
+      choice.taken,
+      offer,
+      license => not @is_usable(choice.component, license),
+      @preferred,
+    )
 }
 
-// A preferred license is only passed over for an earlier one, or if it isn't known and clear.
-spec fn Question.heeds_preferences(self, choice: Choice, offer: Expression) -> Bool {
-  heeds_unbarred(choice.taken, offer, license => {
-    @policy.terms(license) is none or not @is_clear(choice.component, license)
-  }, @preferred)
+spec fn Question.is_usable(self, id: Int, license: Str) -> Bool {
+  @policy.terms(license) is not none and @is_clear(id, license)
 }
 
 // The table says that the license imposes the obligation and that the candidate conflicts with it,
@@ -258,9 +252,7 @@ pub spec fn blocks(product: Product, policy: Policy, conflicts: Set<Text>, id: I
 // The component has a way out, but every alternative has a clash or an unknown license.
 spec fn Question.is_in_doubt(self, id: Int) -> Bool {
   @has_way_out(id) and @offer(id) is some(offer) and any obstacles: List<License> {
-    are_unavoidable(obstacles, offer) and every license in obstacles {
-      @policy.terms(license) is none or not @is_clear(id, license)
-    }
+    are_unavoidable(obstacles, offer) and every license in obstacles { not @is_usable(id, license) }
   }
 }
 
