@@ -1,11 +1,12 @@
 // Plans the changes to the product's own inclusions that unblock a candidate.
+import ./clashes { Conflicts, blocks }
 import ./expression { License }
 import ./findings { Finding, can_be_met, is_right }
 import ./policy { Policy }
 import ./product { Id, Inclusion, Product, root }
 import ./routes { Passage, Routes, is_cut_off }
 import ./trials { Case, Trial, is_in_order }
-import ./verdicts { blocks }
+import ./verdicts
 
 pub type Action = keep | link | drop
 
@@ -31,10 +32,10 @@ pub fn make(declared: Product, policy: Policy, preferred: [License], finding: Fi
   }
 
   if finding.verdict is not :blocked(_) { return none }
-  terms = policy.terms(finding.candidate) else panic("an unknown candidate isn't blocked")
-  conflicts = terms.conflicts else panic("a candidate with no 'conflicts' line isn't blocked")
+  conflicts = Conflicts.of(policy, finding.candidate)
+    else panic("only a candidate that the table assesses is blocked")
 
-  case = Case { declared, policy, conflicts }
+  case = Case { declared, conflicts }
   var trial = Trial(case)
   steps = decide(edit trial)
   changes = explain(edit trial, steps)
@@ -45,7 +46,7 @@ pub fn make(declared: Product, policy: Policy, preferred: [License], finding: Fi
 
   // The revised product is a part of the one that the steps leave, so nothing blocks it either.
   prove case.has_part(own, after.product)
-  prove every id: Id { not blocks(after.product, policy, conflicts, id) }
+  prove every id: Id { not blocks(after.product, conflicts, id) }
   proof verdicts.is_blocked_only_by_a_blocker(
     after, policy, preferred, finding.candidate, promise.verdict,
   )
@@ -179,8 +180,8 @@ pub spec fn is_plan_for(
   plan: Plan,
 ) -> Bool {
   terms = policy.terms(candidate) else return false
-  conflicts = terms.conflicts else return false
-  case = Case { declared, policy, conflicts }
+  names = terms.conflicts else return false
+  case = Case { declared, conflicts: Conflicts { policy, names } }
   plan.promise.candidate == candidate and any steps: List<Step> {
     are_steps_of(declared, steps)
       and (every at in 0..steps.size { is_needed(case, steps, at) })
@@ -250,8 +251,8 @@ spec fn keeps_promise(
   promise: Finding,
 ) -> Bool {
   is_revision(case.declared, left_by(steps), gone, after.product)
-    and is_right(after, case.policy, preferred, promise)
-    and can_be_met(case.policy, promise)
+    and is_right(after, case.conflicts.policy, preferred, promise)
+    and can_be_met(case.conflicts.policy, promise)
     and promise.verdict is :works(_) | :undecided(_)
 }
 

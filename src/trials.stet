@@ -1,14 +1,13 @@
 // Says which components would block a candidate if the product's own inclusions were different.
 // A plan asks that hundreds of times, so this builds no chains, and skips whatever can't matter.
 import ./alternatives { avoid, must_overlap, suffice }
+import ./clashes { Conflicts, blocks }
 import ./expression { Expression, License }
-import ./policy { Policy }
 import ./product { Id, Inclusion, Product, root }
 import ./routes { Passage, is_chain, is_cut_off }
-import ./verdicts { blocks }
 
 // A product as it's declared, and a candidate with these conflicts.
-pub data Case { declared: read Product, policy: read Policy, conflicts: read Set<Text> }
+pub data Case { declared: read Product, conflicts: Conflicts }
 
 pub type Trial {
   pub readonly case: Case,
@@ -61,7 +60,7 @@ fn Case.find_blocking(self, draft: Product, suspects: [Id], passages: Set<Passag
   proved require draft.differs_only_in_own(@declared)
   proved require every id: Id { @accounts_for(id, suspects, passages) }
   claim is_in_order(result)
-  claim every id: Id { result.has(id) == blocks(draft, @policy, @conflicts, id) }
+  claim every id: Id { result.has(id) == blocks(draft, @conflicts, id) }
 
   var reached = Reached()
   for passage in passages {
@@ -74,11 +73,11 @@ fn Case.find_blocking(self, draft: Product, suspects: [Id], passages: Set<Passag
   for at, id in suspects {
     invariant is_in_order(blocking)
     invariant every found in blocking {
-      suspects[..at].has(found) and blocks(draft, @policy, @conflicts, found)
+      suspects[..at].has(found) and blocks(draft, @conflicts, found)
     }
 
     invariant every done in suspects[..at] {
-      if blocks(draft, @policy, @conflicts, done) { blocking.has(done) }
+      if blocks(draft, @conflicts, done) { blocking.has(done) }
     }
 
     offer = draft.components[id].license else panic("a suspect has a license")
@@ -95,30 +94,26 @@ fn Case.is_blocked_by(self, draft: Product, reached: Reached, id: Id, offer: Exp
     @covers(offer, passages) and every passage in passages { reached.has(passage) }
   }
 
-  claim result == blocks(draft, @policy, @conflicts, id)
+  claim result == blocks(draft, @conflicts, id)
 
-  :impossible(obstacles) =
-    avoid(offer, license => @has_clash(license, reached, id)) else return false
+  attempt = avoid(offer, license => {
+    @conflicts.has_clash(license, passage => leads_to(reached, passage, id))
+  })
+
+  :impossible(obstacles) = attempt else return false
   proof must_overlap(obstacles, offer)
   true
 }
 
 // `reached` has every Passage that a suspect needs, as the claims of `is_blocked_by` prove.
-fn Case.has_clash(self, license: Str, reached: Reached, id: Id) -> Bool {
-  terms = @policy.terms(license) else return false
-  terms.imposes.any(each => {
-    @conflicts.has(each.name) and reached.get(each.passage) is some(marks) and marks.get(id) == true
-  })
+fn leads_to(reached: Reached, passage: Passage, id: Id) -> Bool {
+  reached.get(passage) is some(marks) and marks.get(id) == true
 }
 
 fn Case.is_suspect(self, offer: Expression) -> Bool {
   claim result or @is_harmless(offer)
 
-  avoid(offer, license => @could_clash(license)) is :impossible(_)
-}
-
-fn Case.could_clash(self, license: Str) -> Bool {
-  @policy.terms(license) is some(terms) and terms.imposes.any(each => @conflicts.has(each.name))
+  avoid(offer, license => @conflicts.has_clash(license, _ => true)) is :impossible(_)
 }
 
 fn Case.passages_in(self, offer: Expression) -> Set<Passage> {
@@ -127,15 +122,9 @@ fn Case.passages_in(self, offer: Expression) -> Set<Passage> {
   var passages = Set<Passage>()
   licenses = offer.licenses().keys()
   for at, license in licenses {
-    terms = @policy.terms(license) else continue
-    for position, obligation in terms.imposes {
-      invariant every done in licenses[..at] { @covers_license(done, passages) }
-      invariant every done in terms.imposes[..position] {
-        if @conflicts.has(done.name) { passages.has(done.passage) }
-      }
+    invariant every done in licenses[..at] { @covers_license(done, passages) }
 
-      if @conflicts.has(obligation.name) { passages.add(obligation.passage) }
-    }
+    for obligation in @conflicts.imposed_by(license) { passages.add(obligation.passage) }
   }
 
   passages
@@ -151,9 +140,7 @@ pub spec fn Case.are_blocking(self, own: [Inclusion], ids: [Id]) -> Bool {
 // The component blocks the product that has these as its own inclusions, or some part of that
 // product. Those come to the same, as `draft_decides` proves.
 pub spec fn Case.would_block(self, own: [Inclusion], id: Int) -> Bool {
-  any part: Product {
-    @has_part(own, part) and blocks(part, @policy, @conflicts, id)
-  }
+  any part: Product { @has_part(own, part) and blocks(part, @conflicts, id) }
 }
 
 // The part has no license or inclusion that the product wouldn't have with these as its own.
@@ -179,7 +166,7 @@ pub spec fn is_in_order(ids: [Id]) -> Bool {
 // Some alternative has no conflicting obligation at all, so it doesn't matter what leads to it.
 spec fn Case.is_harmless(self, offer: Expression) -> Bool {
   any taken: List<License> {
-    suffice(taken, offer) and every license in taken { not @could_clash(license) }
+    suffice(taken, offer) and every license in taken { @covers_license(license, Set()) }
   }
 }
 
@@ -191,9 +178,9 @@ spec fn Case.covers(self, offer: Expression, passages: Set<Passage>) -> Bool {
 }
 
 spec fn Case.covers_license(self, license: Str, passages: Set<Passage>) -> Bool {
-  terms = @policy.terms(license) else return true
+  terms = @conflicts.policy.terms(license) else return true
   every each in terms.imposes {
-    if @conflicts.has(each.name) { passages.has(each.passage) }
+    if @conflicts.names.has(each.name) { passages.has(each.passage) }
   }
 }
 
@@ -216,11 +203,11 @@ spec fn is_search_of(product: Product, reached: Reached) -> Bool {
 // More inclusions only make more chains, so whatever blocks a part blocks the whole.
 proof fn draft_decides(case: Case, draft: Product, id: Id) {
   require draft.differs_only_in_own(case.declared)
-  claim case.would_block(draft.own(), id) == blocks(draft, case.policy, case.conflicts, id)
+  claim case.would_block(draft.own(), id) == blocks(draft, case.conflicts, id)
 
   prove every part: Product {
-    if case.has_part(draft.own(), part) and blocks(part, case.policy, case.conflicts, id) {
-      blocks(draft, case.policy, case.conflicts, id)
+    if case.has_part(draft.own(), part) and blocks(part, case.conflicts, id) {
+      blocks(draft, case.conflicts, id)
     }
   } by {
     blocks_the_whole(case, draft, part, id)
@@ -229,8 +216,8 @@ proof fn draft_decides(case: Case, draft: Product, id: Id) {
 
 proof fn blocks_the_whole(case: Case, draft: Product, part: Product, id: Id) {
   require draft.differs_only_in_own(case.declared), case.has_part(draft.own(), part)
-  require blocks(part, case.policy, case.conflicts, id)
-  claim blocks(draft, case.policy, case.conflicts, id)
+  require blocks(part, case.conflicts, id)
+  claim blocks(draft, case.conflicts, id)
 
   prove every passage: Passage {
     every chain: List<Inclusion> {

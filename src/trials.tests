@@ -14,8 +14,8 @@ test "what blocks follows the product's own inclusions as they're replaced" {
       license: Strong OR Mystery
     """)
   parsed = sample_policy()
-  conflicts = Set<Text>.of(["strong", "weak"])
-  var trial = Trial(Case { declared: components, policy: parsed, conflicts })
+  conflicts = Conflicts.of(parsed, "Open") else panic("the table assesses it")
+  var trial = Trial(Case { declared: components, conflicts })
   expect trial.blocking_with([Inclusion { how: :copied, child: 1 }]) == [1, 2]
   expect trial.blocking_with([Inclusion { how: :linked, child: 1 }]) == [2]
 

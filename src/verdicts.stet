@@ -1,9 +1,10 @@
 // Decides whether a product can be released under a candidate license.
-import ./alternatives { are_unavoidable, avoid, is_pick, suffice }
+import ./alternatives { are_unavoidable, avoid, is_pick }
+import ./clashes { Conflicts, blocks, is_clear }
 import ./expression { Expression, License }
 import ./policy { Obligation, Policy }
 import ./product { Id, Inclusion, Product }
-import ./routes { Routes, is_chain, is_cut_off, is_shortest }
+import ./routes { Routes, is_chain, is_shortest }
 
 pub type Verdict =
   | works(List<Choice>)
@@ -22,18 +23,12 @@ pub data Clash { license: License, obligation: Obligation, chain: List<Inclusion
 pub fn judge(routes: Routes, policy: Policy, preferred: [License], candidate: Str) -> Verdict {
   claim is_verdict_on(routes, policy, preferred, candidate, result)
 
-  terms = policy.terms(candidate) else return :unassessed
-  conflicts = terms.conflicts else return :unassessed
-  Question { routes, policy, conflicts, preferred }.answer()
+  conflicts = Conflicts.of(policy, candidate) else return :unassessed
+  Question { routes, conflicts, preferred }.answer()
 }
 
 // Can the product be released under a license that conflicts with these obligations?
-type Question {
-  routes: read Routes,
-  policy: read Policy,
-  conflicts: read Set<Text>,
-  preferred: [License],
-}
+type Question { routes: read Routes, conflicts: Conflicts, preferred: [License] }
 
 // How one component answers the question.
 type Ruling = fits(taken: List<License>) | needs_unknown | blocks(List<Clash>)
@@ -89,7 +84,7 @@ fn Question.rule_on(self, id: Id, offer: Expression) -> Ruling {
 
 // Such a license is never taken, even if it's preferred.
 fn Question.is_barred(self, id: Id, license: Str) -> Bool {
-  @policy.terms(license) is none or @has_clash(id, license)
+  @conflicts.policy.terms(license) is none or @has_clash(id, license)
 }
 
 fn Question.has_clash(self, id: Id, license: Str) -> Bool {
@@ -97,11 +92,7 @@ fn Question.has_clash(self, id: Id, license: Str) -> Bool {
   claim never panics
   claim result == not @is_clear(id, license)
 
-  @policy.terms(license) is some(terms) and terms.imposes.any(each => @clashes(id, each))
-}
-
-fn Question.clashes(self, id: Id, obligation: Obligation) -> Bool {
-  @conflicts.has(obligation.name) and @routes.reaches(obligation.passage, id)
+  @conflicts.has_clash(license, passage => @routes.reaches(passage, id))
 }
 
 fn Question.explain(self, id: Id, obstacles: [License]) -> List<Clash> {
@@ -113,13 +104,13 @@ fn Question.explain(self, id: Id, obstacles: [License]) -> List<Clash> {
 
   var found = List<Clash>()
   for license in obstacles {
-    terms = @policy.terms(license) else panic("an unknown license has no clash")
-    for position, obligation in terms.imposes {
-      invariant if terms.imposes[..position].any(each => @clashes(id, each)) {
+    conflicting = @conflicts.imposed_by(license)
+    for position, obligation in conflicting {
+      invariant if conflicting[..position].any(each => @routes.reaches(each.passage, id)) {
         found.any(clash => clash.license == license)
       }
 
-      if @clashes(id, obligation) {
+      if @routes.reaches(obligation.passage, id) {
         found.push(Clash { license, obligation, chain: @routes.chain(obligation.passage, id) })
       }
     }
@@ -137,8 +128,8 @@ pub spec fn is_verdict_on(
   candidate: Str,
   verdict: Verdict,
 ) -> Bool {
-  if policy.terms(candidate) is some(terms) and terms.conflicts is some(conflicts) {
-    Question { routes, policy, conflicts, preferred }.is_answered_by(verdict)
+  if policy.terms(candidate) is some(terms) and terms.conflicts is some(names) {
+    Question { routes, conflicts: Conflicts { policy, names }, preferred }.is_answered_by(verdict)
   } else {
     verdict is :unassessed
   }
@@ -179,24 +170,7 @@ spec fn Question.offer(self, id: Int) -> Expression? {
 }
 
 spec fn Question.is_clear(self, id: Int, license: Str) -> Bool {
-  is_clear_in(@routes.product, @policy, @conflicts, id, license)
-}
-
-// No chain carries up a conflicting obligation that the table gives this license.
-spec fn is_clear_in(
-  product: Product,
-  policy: Policy,
-  conflicts: Set<Text>,
-  id: Int,
-  license: Str,
-) -> Bool {
-  if policy.terms(license) is some(terms) {
-    every obligation in terms.imposes {
-      if conflicts.has(obligation.name) { is_cut_off(product, obligation.passage, id) }
-    }
-  } else {
-    true
-  }
+  is_clear(@routes.product, @conflicts, id, license)
 }
 
 // The chosen licenses are one of the component's own alternatives, and each is known and clear. A
@@ -212,15 +186,15 @@ spec fn Question.is_safe(self, choice: Choice) -> Bool {
 }
 
 spec fn Question.is_usable(self, id: Int, license: Str) -> Bool {
-  @policy.terms(license) is not none and @is_clear(id, license)
+  @conflicts.policy.terms(license) is not none and @is_clear(id, license)
 }
 
 // The table says that the license imposes the obligation and that the candidate conflicts with it,
 // and the chain is a shortest one of declared inclusions that the obligation passes through.
 spec fn Question.is_real(self, id: Int, clash: Clash) -> Bool {
-  @policy.terms(clash.license) is some(terms)
+  @conflicts.policy.terms(clash.license) is some(terms)
     and terms.imposes.has(clash.obligation)
-    and @conflicts.has(clash.obligation.name)
+    and @conflicts.names.has(clash.obligation.name)
     and is_chain(@routes.product, clash.obligation.passage, clash.chain, id)
     and is_shortest(@routes.product, clash.obligation.passage, clash.chain, id)
 }
@@ -234,20 +208,7 @@ spec fn Question.is_to_blame(self, blocker: Blocker) -> Bool {
     }
 }
 
-spec fn Question.has_way_out(self, id: Int) -> Bool {
-  not blocks(@routes.product, @policy, @conflicts, id)
-}
-
-// The component has no alternative without a clash, not even one with an unknown license. Verdicts
-// and plans both go by this.
-pub spec fn blocks(product: Product, policy: Policy, conflicts: Set<Text>, id: Int) -> Bool {
-  0 <= id < product.components.size
-    and product.components[id].license is some(offer)
-    and not any taken: List<License> {
-      suffice(taken, offer)
-        and every license in taken { is_clear_in(product, policy, conflicts, id, license) }
-    }
-}
+spec fn Question.has_way_out(self, id: Int) -> Bool { not blocks(@routes.product, @conflicts, id) }
 
 // The component has a way out, but every alternative has a clash or an unknown license.
 spec fn Question.is_in_doubt(self, id: Int) -> Bool {
@@ -265,9 +226,9 @@ pub proof fn is_blocked_only_by_a_blocker(
   verdict: Verdict,
 ) {
   require is_verdict_on(routes, policy, preferred, candidate, verdict)
-  claim if policy.terms(candidate) is some(terms) and terms.conflicts is some(conflicts) {
+  claim if policy.terms(candidate) is some(terms) and terms.conflicts is some(names) {
     (verdict is :works(_) | :undecided(_))
-      or any id: Id { blocks(routes.product, policy, conflicts, id) }
+      or any id: Id { blocks(routes.product, Conflicts { policy, names }, id) }
   }
 
   if verdict is :blocked([first, ..])
