@@ -5,7 +5,7 @@ import ./findings { Finding, can_be_met, is_right }
 import ./policy { Policy }
 import ./product { Id, Inclusion, Product, root }
 import ./routes { Passage, Routes, is_cut_off }
-import ./trials { Case, Trial, is_in_order }
+import ./trials { Baseline, Trial, is_in_order }
 import ./verdicts
 
 pub type Action = keep | link | drop
@@ -35,17 +35,17 @@ pub fn make(declared: Product, policy: Policy, preferred: [License], finding: Fi
   conflicts = Conflicts.of(policy, finding.candidate)
     else panic("only a candidate that the table assesses is blocked")
 
-  case = Case { declared, conflicts }
-  var trial = Trial(case)
+  baseline = Baseline { declared, conflicts }
+  var trial = Trial(baseline)
   steps = decide(edit trial)
-  changes = explain(edit trial, steps)
+  changes = list_changes(edit trial, steps)
   own = own_after(steps)
   (revised, gone) = revise(declared, own)
   after = Routes(revised)
   promise = findings.assess(after, policy, preferred, finding.candidate)
 
   // The revised product is a part of the one that the steps leave, so nothing blocks it either.
-  prove case.has_part(own, after.product)
+  prove baseline.has_part(own, after.product)
   prove every id: Id { not blocks(after.product, conflicts, id) }
   proof verdicts.is_blocked_only_by_a_blocker(
     after, policy, preferred, finding.candidate, promise.verdict,
@@ -55,28 +55,28 @@ pub fn make(declared: Product, policy: Policy, preferred: [License], finding: Fi
 
 // Starts with none of the product's own inclusions, and puts them back one at a time.
 fn decide(edit trial: Trial) -> List<Step> {
-  claim identical(trial.case, old trial.case)
-  claim are_steps_of(trial.case.declared, result) and not is_blocked(trial.case, result)
-  claim every at in 0..result.size { is_needed(trial.case, result, at) }
+  claim identical(trial.baseline, old trial.baseline)
+  claim are_steps_of(trial.baseline.declared, result) and not is_blocked(trial.baseline, result)
+  claim every at in 0..result.size { is_needed(trial.baseline, result, at) }
 
   // The list has the copied ones, then the linked, then the build-only, each in the order written.
-  declared = Set.of(trial.case.declared.own()).keys()
+  declared = Set.of(trial.baseline.declared.own()).keys()
   var steps = declared.map(inclusion => Step { inclusion, action: :drop })
   if is_blocked_after(edit trial, steps) { panic("nothing blocks a product that includes nothing") }
 
-  spec case = trial.case
+  spec baseline = trial.baseline
   for at in 0..declared.size {
-    invariant identical(trial.case, case)
+    invariant identical(trial.baseline, baseline)
     invariant steps.size == declared.size
       and every i, step in steps { step.inclusion == declared[i] }
     invariant every i in at..steps.size { steps[i].action is :drop }
-    invariant are_steps_of(case.declared, steps) and not is_blocked(case, steps)
-    invariant every done in 0..at { is_needed(case, steps, done) }
+    invariant are_steps_of(baseline.declared, steps) and not is_blocked(baseline, steps)
+    invariant every done in 0..at { is_needed(baseline, steps, done) }
 
     spec before = steps
     steps[at].action = choose(edit trial, steps, at)
-    prove every done in 0..at { is_needed(case, steps, done) } by {
-      stays_needed(case, before, at, steps[at].action, done)
+    prove every done in 0..at { is_needed(baseline, steps, done) } by {
+      stays_needed(baseline, before, at, steps[at].action, done)
     }
   }
 
@@ -85,10 +85,10 @@ fn decide(edit trial: Trial) -> List<Step> {
 
 // Decides whether one inclusion can come back, and how.
 fn choose(edit trial: Trial, steps: [Step], at: Size) -> Action {
-  proved require at < steps.size and are_within(trial.case.declared, steps)
-  claim identical(trial.case, old trial.case)
-  claim result is :drop or not is_blocked(trial.case, with_action(steps, at, result))
-  claim is_needed(trial.case, with_action(steps, at, result), at)
+  proved require at < steps.size and are_within(trial.baseline.declared, steps)
+  claim identical(trial.baseline, old trial.baseline)
+  claim result is :drop or not is_blocked(trial.baseline, with_action(steps, at, result))
+  claim is_needed(trial.baseline, with_action(steps, at, result), at)
   claim if result is :link { steps[at].inclusion.how is :copied }
 
   var tried = copy steps
@@ -101,23 +101,24 @@ fn choose(edit trial: Trial, steps: [Step], at: Size) -> Action {
 }
 
 fn is_blocked_after(edit trial: Trial, steps: [Step]) -> Bool {
-  proved require are_within(trial.case.declared, steps)
-  claim identical(trial.case, old trial.case) and result == is_blocked(trial.case, steps)
+  proved require are_within(trial.baseline.declared, steps)
+  claim identical(trial.baseline, old trial.baseline)
+    and result == is_blocked(trial.baseline, steps)
 
   not trial.blocking_with(own_after(steps)).is_empty()
 }
 
 // A later step can add to what a change prevents, so this waits until they're all decided.
-fn explain(edit trial: Trial, steps: [Step]) -> List<Change> {
-  proved require are_within(trial.case.declared, steps)
-  proved require every at in 0..steps.size { is_needed(trial.case, steps, at) }
-  claim are_changes_of(old trial.case, steps, result)
+fn list_changes(edit trial: Trial, steps: [Step]) -> List<Change> {
+  proved require are_within(trial.baseline.declared, steps)
+  proved require every at in 0..steps.size { is_needed(trial.baseline, steps, at) }
+  claim are_changes_of(old trial.baseline, steps, result)
 
-  spec case = trial.case
+  spec baseline = trial.baseline
   var changes = List<Change>()
   for at, step in steps {
     invariant changes.map(each => each.step) == steps[..at].filter(each => each.action is not :keep)
-    invariant every change in changes { is_explained(case, steps, change) }
+    invariant every change in changes { is_explained(baseline, steps, change) }
 
     if step.action is :keep { continue }
     var undone = copy steps
@@ -181,13 +182,13 @@ pub spec fn is_plan_for(
 ) -> Bool {
   terms = policy.terms(candidate) else return false
   names = terms.conflicts else return false
-  case = Case { declared, conflicts: Conflicts { policy, names } }
+  baseline = Baseline { declared, conflicts: Conflicts { policy, names } }
   plan.promise.candidate == candidate and any steps: List<Step> {
     are_steps_of(declared, steps)
-      and (every at in 0..steps.size { is_needed(case, steps, at) })
-      and are_changes_of(case, steps, plan.changes)
+      and (every at in 0..steps.size { is_needed(baseline, steps, at) })
+      and are_changes_of(baseline, steps, plan.changes)
       and any after: Routes {
-        keeps_promise(case, preferred, steps, plan.gone, after, plan.promise)
+        keeps_promise(baseline, preferred, steps, plan.gone, after, plan.promise)
       }
   }
 }
@@ -215,44 +216,44 @@ spec fn with_action(steps: [Step], at: Int, action: Action) -> [Step] {
   if 0 <= at < steps.size { steps.with_item_at(at, Step { ..steps[at], action }) } else { steps }
 }
 
-spec fn is_blocked(case: Case, steps: [Step]) -> Bool {
-  any id: Id { case.would_block(left_by(steps), id) }
+spec fn is_blocked(baseline: Baseline, steps: [Step]) -> Bool {
+  any id: Id { baseline.would_block(left_by(steps), id) }
 }
 
 // With the other steps taken, no milder action would do for this one.
-spec fn is_needed(case: Case, steps: [Step], at: Int) -> Bool {
+spec fn is_needed(baseline: Baseline, steps: [Step], at: Int) -> Bool {
   step = steps.get(at) else return false
-  (step.action is :keep or is_blocked(case, with_action(steps, at, :keep)))
+  (step.action is :keep or is_blocked(baseline, with_action(steps, at, :keep)))
     and if step.action is :drop and step.inclusion.how is :copied {
-      is_blocked(case, with_action(steps, at, :link))
+      is_blocked(baseline, with_action(steps, at, :link))
     }
 }
 
-spec fn are_changes_of(case: Case, steps: [Step], changes: [Change]) -> Bool {
+spec fn are_changes_of(baseline: Baseline, steps: [Step], changes: [Change]) -> Bool {
   changes.map(each => each.step) == steps.filter(each => each.action is not :keep)
-    and every change in changes { is_explained(case, steps, change) }
+    and every change in changes { is_explained(baseline, steps, change) }
 }
 
 // Its reasons are exactly what would block if it alone were undone, and there's at least one.
-spec fn is_explained(case: Case, steps: [Step], change: Change) -> Bool {
+spec fn is_explained(baseline: Baseline, steps: [Step], change: Change) -> Bool {
   not change.because_of.is_empty() and any at in 0..steps.size {
     steps[at] == change.step
-      and case.are_blocking(left_by(with_action(steps, at, :keep)), change.because_of)
+      and baseline.are_blocking(left_by(with_action(steps, at, :keep)), change.because_of)
   }
 }
 
 // The promise is the finding on the product after the steps, and nothing blocks that product.
 spec fn keeps_promise(
-  case: Case,
+  baseline: Baseline,
   preferred: [License],
   steps: [Step],
   gone: [Id],
   after: Routes,
   promise: Finding,
 ) -> Bool {
-  is_revision(case.declared, left_by(steps), gone, after.product)
-    and is_right(after, case.conflicts.policy, preferred, promise)
-    and can_be_met(case.conflicts.policy, promise)
+  is_revision(baseline.declared, left_by(steps), gone, after.product)
+    and is_right(after, baseline.conflicts.policy, preferred, promise)
+    and can_be_met(baseline.conflicts.policy, promise)
     and promise.verdict is :works(_) | :undecided(_)
 }
 
@@ -270,28 +271,28 @@ spec fn is_revision(declared: Product, own: [Inclusion], gone: [Id], revised: Pr
 }
 
 // Putting a dropped inclusion back never makes an earlier change needless.
-proof fn stays_needed(case: Case, steps: [Step], at: Int, action: Action, done: Int) {
-  require 0 <= done < at < steps.size, steps[at].action is :drop, is_needed(case, steps, done)
-  claim is_needed(case, with_action(steps, at, action), done)
+proof fn stays_needed(baseline: Baseline, steps: [Step], at: Int, action: Action, done: Int) {
+  require 0 <= done < at < steps.size, steps[at].action is :drop, is_needed(baseline, steps, done)
+  claim is_needed(baseline, with_action(steps, at, action), done)
 
   stays_blocked(
-    case,
+    baseline,
     with_action(steps, done, :keep),
     with_action(with_action(steps, at, action), done, :keep),
   )
 
   // Nor does it let a link stand in for an earlier drop.
   stays_blocked(
-    case,
+    baseline,
     with_action(steps, done, :link),
     with_action(with_action(steps, at, action), done, :link),
   )
 }
 
-proof fn stays_blocked(case: Case, fewer: [Step], more: [Step]) {
+proof fn stays_blocked(baseline: Baseline, fewer: [Step], more: [Step]) {
   require fewer.size == more.size,
     every at, step in fewer { step.action is :drop or step == more[at] }
-  claim if is_blocked(case, fewer) { is_blocked(case, more) }
+  claim if is_blocked(baseline, fewer) { is_blocked(baseline, more) }
 
   prove every inclusion in left_by(fewer) { left_by(more).has(inclusion) }
 }

@@ -6,56 +6,61 @@ import ./expression { Expression, License }
 import ./product { Id, Inclusion, Product, root }
 import ./routes { Passage, is_chain, is_cut_off }
 
-// A product as it's declared, and a candidate with these conflicts.
-pub data Case { declared: read Product, conflicts: Conflicts }
+// What each trial starts from: the product as it's declared, and the candidate's conflicts.
+pub data Baseline { declared: read Product, conflicts: Conflicts }
 
 pub type Trial {
-  pub readonly case: Case,
+  pub readonly baseline: Baseline,
   draft: Product,          // The product with the own inclusions that were tried last.
   suspects: List<Id>,      // Those that would block if every obligation reached the product.
   passages: Set<Passage>,  // How the suspects' conflicting obligations pass.
 }
-  claim @draft.differs_only_in_own(@case.declared)
+  claim @draft.differs_only_in_own(@baseline.declared)
   claim is_in_order(@suspects) and every id in @suspects { id < @draft.components.size }
-  claim every id: Id { @case.accounts_for(id, @suspects, @passages) }
+  claim every id: Id { @baseline.accounts_for(id, @suspects, @passages) }
 
 // For each Passage, whether a chain leads to each component.
 type Reached = Map<Passage, List<Bool>>
 
-pub fn Trial.new(case: Case) -> Trial {
-  claim identical(result.case, case)
+pub fn Trial.new(baseline: Baseline) -> Trial {
+  claim identical(result.baseline, baseline)
 
   var suspects = List<Id>(), passages = Set<Passage>()
-  for id, component in case.declared.components {
+  for id, component in baseline.declared.components {
     invariant is_in_order(suspects) and every suspect in suspects { suspect < id }
-    invariant every done in 0..id { case.accounts_for(done, suspects, passages) }
+    invariant every done in 0..id { baseline.accounts_for(done, suspects, passages) }
 
     offer = component.license else continue
-    if case.is_suspect(offer) {
+    if baseline.is_suspect(offer) {
       suspects.push(id)
-      passages.add_all(case.passages_in(offer))
+      passages.add_all(baseline.passages_in(offer))
     }
   }
 
-  Trial { case, draft: case.declared, suspects, passages }
+  Trial { baseline, draft: baseline.declared, suspects, passages }
 }
 
 // Returns what would block if these were the product's own inclusions.
 pub fn Trial.blocking_with(edit self, own: [Inclusion]) -> List<Id> {
-  proved require @case.declared.can_include(own)
-  claim identical(@case, old @case)
-  claim @case.are_blocking(own, result)
+  proved require @baseline.declared.can_include(own)
+  claim identical(@baseline, old @baseline)
+  claim @baseline.are_blocking(own, result)
 
   @draft.set_own(own)
-  blocking = @case.find_blocking(@draft, @suspects, @passages)
-  prove every id: Id { blocking.has(id) == @case.would_block(own, id) } by {
-    draft_decides(@case, @draft, id)
+  blocking = @baseline.find_blocking(@draft, @suspects, @passages)
+  prove every id: Id { blocking.has(id) == @baseline.would_block(own, id) } by {
+    draft_decides(@baseline, @draft, id)
   }
 
   blocking
 }
 
-fn Case.find_blocking(self, draft: Product, suspects: [Id], passages: Set<Passage>) -> List<Id> {
+fn Baseline.find_blocking(
+  self,
+  draft: Product,
+  suspects: [Id],
+  passages: Set<Passage>,
+) -> List<Id> {
   proved require is_in_order(suspects) and every id in suspects { id < draft.components.size }
   proved require draft.differs_only_in_own(@declared)
   proved require every id: Id { @accounts_for(id, suspects, passages) }
@@ -87,7 +92,13 @@ fn Case.find_blocking(self, draft: Product, suspects: [Id], passages: Set<Passag
   blocking
 }
 
-fn Case.is_blocked_by(self, draft: Product, reached: Reached, id: Id, offer: Expression) -> Bool {
+fn Baseline.is_blocked_by(
+  self,
+  draft: Product,
+  reached: Reached,
+  id: Id,
+  offer: Expression,
+) -> Bool {
   proved require id < draft.components.size and draft.components[id].license == offer
   proved require is_search_of(draft, reached)
   proved require any passages: Set<Passage> {
@@ -110,13 +121,13 @@ fn leads_to(reached: Reached, passage: Passage, id: Id) -> Bool {
   reached.get(passage) is some(marks) and marks.get(id) == true
 }
 
-fn Case.is_suspect(self, offer: Expression) -> Bool {
+fn Baseline.is_suspect(self, offer: Expression) -> Bool {
   claim result or @is_harmless(offer)
 
   avoid(offer, license => @conflicts.has_clash(license, _ => true)) is :impossible(_)
 }
 
-fn Case.passages_in(self, offer: Expression) -> Set<Passage> {
+fn Baseline.passages_in(self, offer: Expression) -> Set<Passage> {
   claim @covers(offer, result)
 
   var passages = Set<Passage>()
@@ -133,18 +144,18 @@ fn Case.passages_in(self, offer: Expression) -> Set<Passage> {
 // ## What a trial promises
 
 // These are exactly the components that would block, in the order of the list.
-pub spec fn Case.are_blocking(self, own: [Inclusion], ids: [Id]) -> Bool {
+pub spec fn Baseline.are_blocking(self, own: [Inclusion], ids: [Id]) -> Bool {
   is_in_order(ids) and every id: Id { ids.has(id) == @would_block(own, id) }
 }
 
 // The component blocks the product that has these as its own inclusions, or some part of that
 // product. Those come to the same, as `draft_decides` proves.
-pub spec fn Case.would_block(self, own: [Inclusion], id: Int) -> Bool {
+pub spec fn Baseline.would_block(self, own: [Inclusion], id: Int) -> Bool {
   any part: Product { @has_part(own, part) and blocks(part, @conflicts, id) }
 }
 
 // The part has no license or inclusion that the product wouldn't have with these as its own.
-pub spec fn Case.has_part(self, own: [Inclusion], part: Product) -> Bool {
+pub spec fn Baseline.has_part(self, own: [Inclusion], part: Product) -> Bool {
   part.components.size == @declared.components.size and every id, component in part.components {
     (component.license is none or component.license == @declared.components[id].license)
       and every inclusion in component.includes {
@@ -164,20 +175,20 @@ pub spec fn is_in_order(ids: [Id]) -> Bool {
 }
 
 // Some alternative has no conflicting obligation at all, so it doesn't matter what leads to it.
-spec fn Case.is_harmless(self, offer: Expression) -> Bool {
+spec fn Baseline.is_harmless(self, offer: Expression) -> Bool {
   any taken: List<License> {
     suffice(taken, offer) and every license in taken { @covers_license(license, Set()) }
   }
 }
 
 // Every conflicting obligation of the expression's licenses has a Passage that's searched.
-spec fn Case.covers(self, offer: Expression, passages: Set<Passage>) -> Bool {
+spec fn Baseline.covers(self, offer: Expression, passages: Set<Passage>) -> Bool {
   every license: License {
     if offer.mentions(license) { @covers_license(license, passages) }
   }
 }
 
-spec fn Case.covers_license(self, license: Str, passages: Set<Passage>) -> Bool {
+spec fn Baseline.covers_license(self, license: Str, passages: Set<Passage>) -> Bool {
   terms = @conflicts.policy.terms(license) else return true
   every each in terms.imposes {
     if @conflicts.names.has(each.name) { passages.has(each.passage) }
@@ -185,7 +196,7 @@ spec fn Case.covers_license(self, license: Str, passages: Set<Passage>) -> Bool 
 }
 
 // The component is a suspect whose Passages are all searched, or else it can never block.
-spec fn Case.accounts_for(self, id: Id, suspects: [Id], passages: Set<Passage>) -> Bool {
+spec fn Baseline.accounts_for(self, id: Id, suspects: [Id], passages: Set<Passage>) -> Bool {
   if id < @declared.components.size and @declared.components[id].license is some(offer) {
     if suspects.has(id) { @covers(offer, passages) } else { @is_harmless(offer) }
   } else {
@@ -201,23 +212,23 @@ spec fn is_search_of(product: Product, reached: Reached) -> Bool {
 }
 
 // More inclusions only make more chains, so whatever blocks a part blocks the whole.
-proof fn draft_decides(case: Case, draft: Product, id: Id) {
-  require draft.differs_only_in_own(case.declared)
-  claim case.would_block(draft.own(), id) == blocks(draft, case.conflicts, id)
+proof fn draft_decides(baseline: Baseline, draft: Product, id: Id) {
+  require draft.differs_only_in_own(baseline.declared)
+  claim baseline.would_block(draft.own(), id) == blocks(draft, baseline.conflicts, id)
 
   prove every part: Product {
-    if case.has_part(draft.own(), part) and blocks(part, case.conflicts, id) {
-      blocks(draft, case.conflicts, id)
+    if baseline.has_part(draft.own(), part) and blocks(part, baseline.conflicts, id) {
+      blocks(draft, baseline.conflicts, id)
     }
   } by {
-    blocks_the_whole(case, draft, part, id)
+    blocks_the_whole(baseline, draft, part, id)
   }
 }
 
-proof fn blocks_the_whole(case: Case, draft: Product, part: Product, id: Id) {
-  require draft.differs_only_in_own(case.declared), case.has_part(draft.own(), part)
-  require blocks(part, case.conflicts, id)
-  claim blocks(draft, case.conflicts, id)
+proof fn blocks_the_whole(baseline: Baseline, draft: Product, part: Product, id: Id) {
+  require draft.differs_only_in_own(baseline.declared), baseline.has_part(draft.own(), part)
+  require blocks(part, baseline.conflicts, id)
+  claim blocks(draft, baseline.conflicts, id)
 
   prove every passage: Passage {
     every chain: List<Inclusion> {

@@ -15,7 +15,7 @@ test "what blocks follows the product's own inclusions as they're replaced" {
     """)
   parsed = sample_policy()
   conflicts = Conflicts.of(parsed, "Open") else panic("the table assesses it")
-  var trial = Trial(Case { declared: components, conflicts })
+  var trial = Trial(Baseline { declared: components, conflicts })
   expect trial.blocking_with([Inclusion { how: :copied, child: 1 }]) == [1, 2]
   expect trial.blocking_with([Inclusion { how: :linked, child: 1 }]) == [2]
 

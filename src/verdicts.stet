@@ -24,17 +24,17 @@ pub fn judge(routes: Routes, policy: Policy, preferred: [License], candidate: St
   claim is_verdict_on(routes, policy, preferred, candidate, result)
 
   conflicts = Conflicts.of(policy, candidate) else return :unassessed
-  Question { routes, conflicts, preferred }.answer()
+  Judge { routes, conflicts, preferred }.verdict()
 }
 
-// Can the product be released under a license that conflicts with these obligations?
-type Question { routes: read Routes, conflicts: Conflicts, preferred: [License] }
+// Rules on each component of one product, for one candidate.
+type Judge { routes: read Routes, conflicts: Conflicts, preferred: [License] }
 
-// How one component answers the question.
+// What one component means for the verdict.
 type Ruling = fits(taken: List<License>) | needs_unknown | blocks(List<Clash>)
 
-fn Question.answer(self) -> Verdict {
-  claim @is_answered_by(result)
+fn Judge.verdict(self) -> Verdict {
+  claim @is_right(result)
 
   var choices = List<Choice>(), blockers = List<Blocker>(), doubts = List<Id>()
   for id, component in @routes.product.components {
@@ -64,7 +64,7 @@ fn Question.answer(self) -> Verdict {
   :works(choices)
 }
 
-fn Question.rule_on(self, id: Id, offer: Expression) -> Ruling {
+fn Judge.rule_on(self, id: Id, offer: Expression) -> Ruling {
   proved require @offer(id) == offer
   claim match result {
     :fits(taken) => @is_safe(Choice { component: id, taken })
@@ -73,7 +73,7 @@ fn Question.rule_on(self, id: Id, offer: Expression) -> Ruling {
   }
 
   if avoid(offer, license => @has_clash(id, license)) is :impossible(obstacles) {
-    return :blocks(@explain(id, Set.of(obstacles).keys()))
+    return :blocks(@find_clashes(id, Set.of(obstacles).keys()))
   }
 
   match avoid(offer, license => @is_barred(id, license), @preferred) {
@@ -83,11 +83,11 @@ fn Question.rule_on(self, id: Id, offer: Expression) -> Ruling {
 }
 
 // Such a license is never taken, even if it's preferred.
-fn Question.is_barred(self, id: Id, license: Str) -> Bool {
+fn Judge.is_barred(self, id: Id, license: Str) -> Bool {
   @conflicts.policy.terms(license) is none or @has_clash(id, license)
 }
 
-fn Question.has_clash(self, id: Id, license: Str) -> Bool {
+fn Judge.has_clash(self, id: Id, license: Str) -> Bool {
   require id < @routes.product.components.size
   claim never panics
   claim result == not @is_clear(id, license)
@@ -95,7 +95,7 @@ fn Question.has_clash(self, id: Id, license: Str) -> Bool {
   @conflicts.has_clash(license, passage => @routes.reaches(passage, id))
 }
 
-fn Question.explain(self, id: Id, obstacles: [License]) -> List<Clash> {
+fn Judge.find_clashes(self, id: Id, obstacles: [License]) -> List<Clash> {
   require id < @routes.product.components.size
   claim every clash in result { obstacles.has(clash.license) and @is_real(id, clash) }
   claim every license in obstacles {
@@ -129,13 +129,13 @@ pub spec fn is_verdict_on(
   verdict: Verdict,
 ) -> Bool {
   if policy.terms(candidate) is some(terms) and terms.conflicts is some(names) {
-    Question { routes, conflicts: Conflicts { policy, names }, preferred }.is_answered_by(verdict)
+    Judge { routes, conflicts: Conflicts { policy, names }, preferred }.is_right(verdict)
   } else {
     verdict is :unassessed
   }
 }
 
-spec fn Question.is_answered_by(self, verdict: Verdict) -> Bool {
+spec fn Judge.is_right(self, verdict: Verdict) -> Bool {
   match verdict {
     :works(choices) => (every choice in choices { @is_safe(choice) })
       and has_no_repeats(choices)
@@ -161,7 +161,7 @@ spec fn has_no_repeats(choices: [Choice]) -> Bool {
   }
 }
 
-spec fn Question.offer(self, id: Int) -> Expression? {
+spec fn Judge.offer(self, id: Int) -> Expression? {
   if 0 <= id < @routes.product.components.size {
     @routes.product.components[id].license
   } else {
@@ -169,13 +169,13 @@ spec fn Question.offer(self, id: Int) -> Expression? {
   }
 }
 
-spec fn Question.is_clear(self, id: Int, license: Str) -> Bool {
+spec fn Judge.is_clear(self, id: Int, license: Str) -> Bool {
   is_clear(@routes.product, @conflicts, id, license)
 }
 
 // The chosen licenses are one of the component's own alternatives, and each is known and clear. A
 // preferred license is only passed over for an earlier one, or if it isn't known and clear.
-spec fn Question.is_safe(self, choice: Choice) -> Bool {
+spec fn Judge.is_safe(self, choice: Choice) -> Bool {
   @offer(choice.component) is some(offer)
     and is_pick(
       choice.taken,
@@ -185,13 +185,13 @@ spec fn Question.is_safe(self, choice: Choice) -> Bool {
     )
 }
 
-spec fn Question.is_usable(self, id: Int, license: Str) -> Bool {
+spec fn Judge.is_usable(self, id: Int, license: Str) -> Bool {
   @conflicts.policy.terms(license) is not none and @is_clear(id, license)
 }
 
 // The table says that the license imposes the obligation and that the candidate conflicts with it,
 // and the chain is a shortest one of declared inclusions that the obligation passes through.
-spec fn Question.is_real(self, id: Int, clash: Clash) -> Bool {
+spec fn Judge.is_real(self, id: Int, clash: Clash) -> Bool {
   @conflicts.policy.terms(clash.license) is some(terms)
     and terms.imposes.has(clash.obligation)
     and @conflicts.names.has(clash.obligation.name)
@@ -200,7 +200,7 @@ spec fn Question.is_real(self, id: Int, clash: Clash) -> Bool {
 }
 
 // The clashes are real and are the component's own, and every alternative runs into one of them.
-spec fn Question.is_to_blame(self, blocker: Blocker) -> Bool {
+spec fn Judge.is_to_blame(self, blocker: Blocker) -> Bool {
   @offer(blocker.component) is some(offer)
     and are_unavoidable(blocker.clashes.map(clash => clash.license), offer)
     and every clash in blocker.clashes {
@@ -208,10 +208,10 @@ spec fn Question.is_to_blame(self, blocker: Blocker) -> Bool {
     }
 }
 
-spec fn Question.has_way_out(self, id: Int) -> Bool { not blocks(@routes.product, @conflicts, id) }
+spec fn Judge.has_way_out(self, id: Int) -> Bool { not blocks(@routes.product, @conflicts, id) }
 
 // The component has a way out, but every alternative has a clash or an unknown license.
-spec fn Question.is_in_doubt(self, id: Int) -> Bool {
+spec fn Judge.is_in_doubt(self, id: Int) -> Bool {
   @has_way_out(id) and @offer(id) is some(offer) and any obstacles: List<License> {
     are_unavoidable(obstacles, offer) and every license in obstacles { not @is_usable(id, license) }
   }
