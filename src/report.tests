@@ -2,37 +2,11 @@
 // model lists every alternative and carries each obligation up one inclusion at a time. It only
 // shares the text of the two files with the real code.
 import random
-
-const kinds = ["copied", "linked", "build-only"]
-const obligation_names = ["o1", "o2", "o3"]
+import ./model/world { Edge, Offer, World, as_reported, combined, kinds, obligation_names }
 
 // The model keeps these names in capitals, and the files spell them in any case.
 const known_licenses = ["A", "B", "CC D-1.0", "A WITH X", "B OR LATER"]
 const unknown_licenses = ["U", "A+", "B WITH X", "A OR ANY NEWER VERSION", "B AND UP WITH X"]
-
-// An expression's text, and each set of licenses that satisfies it.
-data Offer {
-  text: Text,
-  alternatives: List<List<Text>>,
-  is_bare_choice: Bool = false,
-  shape: Shape = :single,
-}
-
-// A run of ORs is one list of options, however it's parenthesized.
-type Shape = single | factors(List<Offer>) | options(List<Offer>)
-
-data Edge { parent: Text, kind: Text, child: Text }
-
-data World {
-  offers: Map<Text, Offer> = Map(),
-  edges: List<Edge> = [],
-  passes: Map<Text, List<Text>> = Map(),
-  imposes: Map<Text, List<Text>> = Map(),
-  conflicts: Map<Text, List<Text>> = Map(),  // A license with no 'conflicts' line isn't here.
-  headings: List<Text> = [],                 // The table's licenses, as it spells them.
-  candidates: List<Text> = [],
-  preferred: List<Text> = [],
-}
 
 fn pick(edit rng: random.Rng, words: [Str]) -> Text { words[rng.below(words.size)] }
 
@@ -52,11 +26,6 @@ fn in_any_case(edit rng: random.Rng, text: Str) -> Text {
   }
 
   out
-}
-
-// The report keeps a name's spelling, but always has WITH in capitals.
-fn as_reported(name: Str) -> Text {
-  name.words().map(word => if word.upper_ascii() == "WITH" { "WITH" } else { word }).join(" ")
 }
 
 fn Offer.in_parentheses(self) -> Offer {
@@ -112,10 +81,6 @@ fn random_pair(edit rng: random.Rng, depth: Int) -> Offer {
   }
 }
 
-fn combined(left: [List<Text>], right: [List<Text>]) -> List<List<Text>> {
-  left.flat_map(first => right.map(second => first + second))
-}
-
 fn random_world(seed: u64) -> World {
   var rng = random.new(seed), world = World {}
   for name in obligation_names { world.passes[name] = pick_some(edit rng, kinds) }
@@ -150,95 +115,6 @@ fn random_world(seed: u64) -> World {
   }
 
   world
-}
-
-fn World.inclusion_lines(self, parent: Str) -> Text {
-  @edges.filter(edge => edge.parent == parent).map(edge => " {edge.kind}: {edge.child}\n").join("")
-}
-
-fn World.component_list(self) -> Text {
-  "product app\n{@inclusion_lines("app")}"
-    + @offers
-      .map((name, offer) => "component {name}\n license: {offer.text}\n{@inclusion_lines(name)}")
-      .join("")
-}
-
-fn listed(words: [Text]) -> Text {
-  if words.is_empty() { "nothing" } else { words.join(", ") }
-}
-
-fn World.lawyers_table(self) -> Text {
-  var out = ""
-  for name, passed in @passes {
-    out.add("obligation {name}\n means: do {name}\n passes: {listed(passed)}\n")
-  }
-
-  for name in @headings {
-    out.add("license {name}\n imposes: {listed(@imposed_by(name))}\n")
-    if @conflicts.get(name.upper_ascii()) is some(names) {
-      out.add(" conflicts: {listed(names)}\n")
-    }
-  }
-
-  out
-}
-
-fn World.is_known(self, license: Str) -> Bool { @imposes.has(license.upper_ascii()) }
-
-fn World.imposed_by(self, license: Str) -> List<Text> {
-  @imposes.get(license.upper_ascii()) else []
-}
-
-// Returns the fewest inclusions that carry the obligation up to the product, if any do.
-fn World.steps_up(self, obligation: Str, component: Str) -> Int? {
-  var bound: List<Text> = [component]
-  for steps in 1..=@offers.size {
-    bound = @edges
-      .filter(edge => bound.has(edge.child) and @passes[obligation].has(edge.kind))
-      .map(edge => edge.parent)
-    if bound.has("app") { return steps }
-  }
-
-  none
-}
-
-fn World.carried(self, component: Str, licenses: [Text]) -> List<Text> {
-  imposed = licenses.flat_map(license => @imposed_by(license))
-  imposed.filter(each => @steps_up(each, component) is not none)
-}
-
-fn World.clashing(self, candidate: Str, component: Str, licenses: [Text]) -> List<Text> {
-  @carried(component, licenses).filter(each => @conflicts[candidate.upper_ascii()].has(each))
-}
-
-fn World.ways_out(self, candidate: Str, component: Str) -> List<List<Text>> {
-  @offers[component].alternatives.filter(way => @clashing(candidate, component, way).is_empty())
-}
-
-fn World.blockers(self, candidate: Str) -> List<Text> {
-  @offers.keys().filter(name => @ways_out(candidate, name).is_empty())
-}
-
-// Lists the alternatives as if the owners had moved their preferred licenses to the front of each
-// OR.
-fn Offer.reordered(self, preferred: [Text]) -> List<List<Text>> {
-  match @shape {
-    :single => @alternatives
-    :factors(pair) => combined(pair[0].reordered(preferred), pair[1].reordered(preferred))
-    :options(options) => {
-      moved = preferred.flat_map(name => options.filter(option => {
-        option.shape is :single and option.alternatives[0][0].upper_ascii() == name.upper_ascii()
-      }))
-
-      (moved + options).flat_map(option => option.reordered(preferred))
-    }
-  }
-}
-
-fn World.first_safe_way(self, candidate: Str, component: Str) -> List<Text>? {
-  ways_out = @ways_out(candidate, component)
-  @offers[component].reordered(@preferred)
-    .first_where(way => ways_out.has(way) and way.all(license => @is_known(license)))
 }
 
 fn World.expect_chain(self, line: Str, obligation: Str, component: Str) {
@@ -393,12 +269,6 @@ test "the random worlds reach each outcome often" {
   for outcome in Outcome.all { expect seen.count(each => each == outcome) > 100 }
 }
 
-// ## Plans
-// The model edits the list by hand, as the owners would, and asks about the result from scratch.
-
-// One of the product's own inclusions, and what's left of it.
-data Edit { edge: Edge, replacement: Edge? }
-
 // A plan turns on the product's own inclusions, so there are more, with repeats and cycles.
 fn random_world_to_unblock(seed: u64) -> World {
   var world = random_world(seed), rng = random.new(~seed)
@@ -411,47 +281,6 @@ fn random_world_to_unblock(seed: u64) -> World {
 
   rng.shuffle(edit world.edges)
   world
-}
-
-// Returns the world with these as the product's own inclusions, less what nothing then leads to.
-fn World.with_own(self, own: [Edge]) -> World {
-  edges = own + @edges.filter(edge => edge.parent != "app")
-  var reached = Set<Text>.of(["app"]), world = self
-  for _ in 0..@offers.size {
-    for edge in edges {
-      if reached.has(edge.parent) { reached.add(edge.child) }
-    }
-  }
-
-  world.edges = edges.filter(edge => reached.has(edge.parent))
-  world.offers.retain((name, _) => reached.has(name))
-  world
-}
-
-fn World.edited(self, edits: [Edit]) -> World {
-  untouched = @edges.filter(edge => edge.parent == "app" and edits.all(each => each.edge != edge))
-  @with_own(untouched + edits.filter_map(each => each.replacement))
-}
-
-fn World.edits_to_unblock(self, candidate: Str) -> List<Edit> {
-  var seen = List<Edge>(), back = List<Edge>(), edits = List<Edit>()
-  for kind in kinds {
-    for edge in @edges {
-      if edge.parent != "app" or edge.kind != kind or seen.has(edge) { continue }
-      seen.push(edge)
-      linked = Edge { ..edge, kind: "linked" }
-      if @with_own(back + [edge]).blockers(candidate).is_empty() {
-        back.push(edge)
-      } else if kind == "copied" and @with_own(back + [linked]).blockers(candidate).is_empty() {
-        back.push(linked)
-        edits.push(Edit { edge, replacement: linked })
-      } else {
-        edits.push(Edit { edge, replacement: none })
-      }
-    }
-  }
-
-  edits
 }
 
 // The section that the real code prints for the candidate, without the option.
@@ -526,8 +355,6 @@ test "the random worlds reach each part of a plan often" {
   for part in parts { expect printed.count(part) > 20 }
   for kind in kinds { expect printed.count("drop app -{kind}->") > 20 }
 }
-
-// ## Preferences
 
 // Up to four licenses are preferred, in any case and with repeats.
 fn World.with_preferences(self, seed: u64) -> World {
