@@ -1,9 +1,7 @@
-// A slow model of the spec. It lists every alternative, and carries each obligation up one
-// inclusion at a time. It calls none of the real code, and has to stay that way to be a check on
-// it.
+// A slow model of the spec, which lists every alternative and carries each obligation up one
+// inclusion at a time. It calls none of the real code, so that one slip can't change both.
 
 pub const kinds = ["copied", "linked", "build-only"]
-pub const obligation_names = ["o1", "o2", "o3"]
 
 pub data World {
   offers: Map<Text, Offer> = Map(),
