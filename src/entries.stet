@@ -11,8 +11,66 @@ pub data Mistake { line: Int, message: Text }
 pub data Entry { line: Int, kind: Text, name: Text, fields: List<Field> = [] }
 pub data Field { line: Int, name: Text, value: Text }
 
+// What a line of a file is, with its text if that's needed.
+type LineRole = heading(Str) | field(Str) | commented_heading | ignored
+
+// The nearest heading above a line, which is the only one that a field there can belong to.
+type Owner = nobody | last_entry | commented_out(line: Int)
+
+pub fn parse(text: Str) -> List<Entry> {
+  var entries = List<Entry>(), owner = Owner.nobody
+  for index, written in text.trim_prefix("\u{feff}").lines() {
+    line = index + 1
+    spaced = even_out_spaces(written)
+    match classify(line, spaced) {
+      :heading(content) => {
+        entries.push(parse_heading(line, content))
+        owner = :last_entry
+      }
+      :field(content) => match owner {
+        :last_entry => entries[entries.size - 1].fields.push(parse_field(line, content))
+        :nobody => fail Mistake { line, message: "a field needs a heading above it" }
+        :commented_out(above) => fail Mistake {
+          line,
+          message: "this field's heading, on line {above}, is commented out",
+        }
+      }
+      :commented_heading => owner = :commented_out(line)
+      :ignored => {}
+    }
+  }
+
+  entries
+}
+
 // Text that's pasted from a document often has no-break or thin spaces, which look like any other.
-fn is_gap(c: Char) -> Bool { c == '\t' or unicode.category(c) is :space_separator }
+fn even_out_spaces(text: Str) -> Text {
+  unicode.split_where(text, c => c == '\t' or unicode.category(c) is :space_separator).join(" ")
+}
+
+fn classify(line: Int, spaced: Str) -> LineRole {
+  content = unicode.trim(spaced)
+  refuse_control_characters(line, content)
+
+  is_indented = spaced.starts_with(" ")
+  if content.is_empty() {
+    :ignored
+  } else if content.starts_with("#") {
+    if not is_indented and looks_like_heading(content) { :commented_heading } else { :ignored }
+  } else if is_indented {
+    :field(content)
+  } else {
+    :heading(content)
+  }
+}
+
+// Names are printed in the report, where a control character could hide or forge a line. And an
+// editor may end a comment at one, such as a lone CR, and show the rest as another line.
+fn refuse_control_characters(line: Int, content: Str) {
+  if content.chars.any(c => c.is_unsafe_to_print()) {
+    fail Mistake { line, message: "the line has a control character" }
+  }
+}
 
 const heading_kinds: List<Text> = ["product", "component", "obligation", "license"]
 const comment_marks = ascii_set("# ")
@@ -21,43 +79,6 @@ const comment_marks = ascii_set("# ")
 fn looks_like_heading(comment: Str) -> Bool {
   (kind, name) = comment.trim_start_chars(comment_marks).cut(' ')
   heading_kinds.has(kind) and name is not none
-}
-
-pub fn parse(text: Str) -> List<Entry> {
-  var entries = List<Entry>()
-  var commented_heading: Int? = none  // Its line, until a real heading follows it.
-  for index, whole_line in text.trim_prefix("\u{feff}").lines() {
-    line = index + 1
-    spaced = unicode.split_where(whole_line, c => is_gap(c)).join(" ")
-    content = unicode.trim(spaced)
-
-    // Names are printed in the report, where a control character could hide or forge a line. And
-    // an editor may end a comment at one, such as a lone CR, and show the rest as another line.
-    if content.chars.any(c => c.is_unsafe_to_print()) {
-      fail Mistake { line, message: "the line has a control character" }
-    }
-
-    if content.is_empty() { continue }
-    is_indented = spaced.starts_with(" ")
-    if content.starts_with("#") {
-      if not is_indented and looks_like_heading(content) { commented_heading = line }
-    } else if is_indented {
-      if commented_heading is some(above) {
-        fail Mistake { line, message: "this field's heading, on line {above}, is commented out" }
-      }
-
-      if entries.is_empty() {
-        fail Mistake { line, message: "a field needs a heading above it" }
-      }
-
-      entries[entries.size - 1].fields.push(parse_field(line, content))
-    } else {
-      entries.push(parse_heading(line, content))
-      commented_heading = none
-    }
-  }
-
-  entries
 }
 
 fn parse_heading(line: Int, content: Str) -> Entry {
@@ -73,6 +94,8 @@ fn parse_field(line: Int, content: Str) -> Field {
   if value.is_empty() { fail Mistake { line, message: "'{name}' has no value" } }
   Field { line, name: unicode.trim(name), value: unicode.trim(value) }
 }
+
+// ## Reading an entry's fields
 
 pub fn Entry.mistake(self, message: Str) -> Mistake { Mistake { line: @line, message } }
 pub fn Field.mistake(self, message: Str) -> Mistake { Mistake { line: @line, message } }
