@@ -8,7 +8,12 @@ import unicode
 // Something that's wrong with an input file. Lines are counted from 1.
 pub data Mistake { line: Int, message: Text }
 
-pub data Entry { line: Int, kind: Text, name: Text, fields: List<Field> = [] }
+// The first word of a heading, in either file. An entry can only be told by its Kind, so a new kind
+// of entry has to be added here, and is then also noticed when its heading is commented out.
+pub type Kind = product | component | obligation | license
+
+// `kind` is none for any other word. Each file's reader refuses that, and says what it expected.
+pub data Entry { line: Int, kind: Kind?, name: Text, fields: List<Field> = [] }
 pub data Field { line: Int, name: Text, value: Text }
 
 // What a line of a file is, with its text if that's needed.
@@ -72,20 +77,19 @@ fn refuse_control_characters(line: Int, content: Str) {
   }
 }
 
-const heading_kinds: List<Text> = ["product", "component", "obligation", "license"]
 const comment_marks = ascii_set("# ")
 
 // Whether a trimmed comment reads like "# license MIT". Both files follow the same rule.
 fn looks_like_heading(comment: Str) -> Bool {
-  (kind, name) = comment.trim_start_chars(comment_marks).cut(' ')
-  heading_kinds.has(kind) and name is not none
+  (word, name) = comment.trim_start_chars(comment_marks).cut(' ')
+  Kind.from_name(word) is not none and name is not none
 }
 
 fn parse_heading(line: Int, content: Str) -> Entry {
-  (kind, rest) = content.cut(' ')
-  if kind.has(':') { fail Mistake { line, message: "a field has to be indented" } }
-  name = rest else fail Mistake { line, message: "expected a name after '{kind}'" }
-  Entry { line, kind, name: unicode.trim(name) }
+  (word, rest) = content.cut(' ')
+  if word.has(':') { fail Mistake { line, message: "a field has to be indented" } }
+  name = rest else fail Mistake { line, message: "expected a name after '{word}'" }
+  Entry { line, kind: Kind.from_name(word), name: unicode.trim(name) }
 }
 
 fn parse_field(line: Int, content: Str) -> Field {

@@ -4,7 +4,7 @@ test "entries are read past comments, blank lines, a byte-order mark and CR LF" 
   expect parse("\u{feff}# note\r\ncomponent C# kit\r\n\r\n  # note\r\n\tlinked : org:a \r\n") == [
     Entry {
       line: 2,
-      kind: "component",
+      kind: :component,
       name: "C# kit",
       fields: [Field { line: 5, name: "linked", value: "org:a" }],
     },
@@ -32,7 +32,7 @@ test "a comment can't swallow what an editor shows as the next line" {
 
 test "a comment may have tabs, and a line may be only a page break" {
   expect parse("#\tnote\r\r\n\u{c}\nproduct app")
-    == [Entry { line: 3, kind: "product", name: "app" }]
+    == [Entry { line: 3, kind: :product, name: "app" }]
 }
 
 test "a line break is ignored around a line's text, but can't begin an indent" {
@@ -117,7 +117,7 @@ fn expect_fields_stay_put(lines: [Line]) {
   var expected = List<Entry>()
   for at, line in lines {
     if line is :heading {
-      expected.push(Entry { line: at + 1, kind: "component", name: "a" })
+      expected.push(Entry { line: at + 1, kind: :component, name: "a" })
     }
 
     if line is not :field { continue }

@@ -36,18 +36,18 @@ pub fn Policy.terms(self, license: Str) -> read Terms? {
 
 pub fn parse(text: Str) -> Policy {
   listed = entries.parse(text)
-  if listed.first_where(entry => entry.kind is not "obligation" | "license") is some(stray) {
+  if listed.first_where(entry => entry.kind is not some(:obligation | :license)) is some(stray) {
     fail stray.mistake("expected 'obligation NAME' or 'license NAME'")
   }
 
   var obligations = Map<Text, Obligation>()
-  for entry in listed.filter(each => each.kind == "obligation") {
+  for entry in listed.filter(each => each.kind == :obligation) {
     if obligations.has(entry.name) { fail entry.mistake("'{entry.name}' is listed twice") }
     obligations[entry.name] = parse_obligation(entry)
   }
 
   var terms_by_key = Map<Text, Terms>()
-  for entry in listed.filter(each => each.kind == "license") {
+  for entry in listed.filter(each => each.kind == :license) {
     terms = parse_terms(entry, obligations)
     key = expression.key(terms.name)
     if terms_by_key.has(key) { fail entry.mistake("'{entry.name}' is listed twice") }

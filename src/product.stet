@@ -1,7 +1,7 @@
 // The component list: a product, its components, and how each one is included.
 import graph
 import unicode
-import ./entries { Entry }
+import ./entries { Entry, Kind }
 import ./expression { Expression }
 
 pub table How | word: Str {
@@ -76,8 +76,8 @@ fn assign_ids(listed: [Entry]) -> Map<Text, Id> {
 
   var ids = Map<Text, Id>()
   for id, entry in listed {
-    kind = if id == root { "product" } else { "component" }
-    if entry.kind != kind { fail entry.mistake("expected '{kind} NAME'") }
+    kind = if id == root { Kind.product } else { Kind.component }
+    if entry.kind != kind { fail entry.mistake("expected '{kind.name} NAME'") }
     if entry.name.has(',') { fail entry.mistake("a name can't have a comma") }
     if shows_arrow(entry.name) { fail entry.mistake("a name can't have '->'") }
     if ids.has(entry.name) { fail entry.mistake("'{entry.name}' is listed twice") }
@@ -99,7 +99,7 @@ fn shows_arrow(name: Str) -> Bool {
 }
 
 fn parse_component(entry: Entry, ids: Map<Text, Id>) -> Component {
-  has_license = entry.kind == "component"
+  has_license = entry.kind == :component
   var fields = How.all.map(how => how.word)
   if has_license { fields.push("license") }
   entry.allow_only(fields)
