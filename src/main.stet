@@ -52,8 +52,6 @@ fn parse_argument(role: Str, text: Str) -> License {
   }
 }
 
-fn parse_candidate(text: Str) -> License { parse_argument("candidate", text) }
-
 fn parse_preferred(text: Str, lawyers_table: Policy) -> License {
   license = parse_argument("preferred license", text)
   if lawyers_table.terms(license) is none {
@@ -77,7 +75,8 @@ fn check(options: Options) -> Report {
       and (any policy.parse(_) returned parsed { identical(result.policy, parsed) })
       and result.findings.size == options.candidates.size
       and every at, finding in result.findings {
-        parse_candidate(options.candidates[at]) returns candidate and finding.candidate == candidate
+        parse_argument("candidate", options.candidates[at]) returns candidate
+          and finding.candidate == candidate
       }
   }
 
@@ -92,7 +91,7 @@ fn check(options: Options) -> Report {
 
   claim if succeeds { result.has_plans(options.unblock) }
 
-  candidates = options.candidates.map(text => parse_candidate(text))
+  candidates = options.candidates.map(text => parse_argument("candidate", text))
   components = load(options.components, text => product.parse(text))
   lawyers_table = load(options.lawyers_table, text => policy.parse(text))
   preferred = options.prefer.map(text => parse_preferred(text, lawyers_table))

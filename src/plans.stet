@@ -3,9 +3,9 @@ import ./clashes { Conflicts, blocks }
 import ./expression { License }
 import ./findings { Finding, can_be_met, is_right }
 import ./policy { Policy }
-import ./product { Id, Inclusion, Product, root }
+import ./product { Id, Inclusion, Product, is_in_order, root }
 import ./routes { Passage, Routes, is_cut_off }
-import ./trials { Baseline, Trial, is_in_order }
+import ./trials { Baseline, Trial }
 import ./verdicts
 
 pub type Action = keep | link | drop
@@ -257,7 +257,8 @@ spec fn keeps_promise(
     and promise.verdict is :works(_) | :undecided(_)
 }
 
-// The product's own inclusions are replaced, and exactly what no chain then leads to is gone.
+// The product's own inclusions are replaced, and exactly what no chain then leads to is gone. The
+// Passage is spelled out, so that a slip in `any_kind` can't change the claim too.
 spec fn is_revision(declared: Product, own: [Inclusion], gone: [Id], revised: Product) -> Bool {
   revised.components.size == declared.components.size
     and is_in_order(gone)

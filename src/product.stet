@@ -13,11 +13,25 @@ pub table How | word: Str {
 // A position in a Product's components.
 pub type Id = Size
 
-// The product's own code is the first component, and the only one that's listed with no license.
+// The components are in the order of the list, and none is repeated.
+pub spec fn is_in_order(ids: [Id]) -> Bool {
+  every later in 0..ids.size {
+    every earlier in 0..later { ids[earlier] < ids[later] }
+  }
+}
+
+// The product's own code is the first component.
 pub const root: Id = 0
 
 pub data Inclusion { how: How, child: Id }
-pub data Component { name: Text, license: Expression?, includes: List<Inclusion> }
+
+pub data Component {
+  name: Text,
+  // It's none for the product itself, and for a component that a plan has retired. Neither has a
+  // say in a verdict.
+  license: Expression?,
+  includes: List<Inclusion>,
+}
 
 // Components may be shared, and may include each other in a cycle.
 pub type Product { pub readonly components: List<Component> }

@@ -3,7 +3,7 @@
 import ./alternatives { avoid, must_overlap, suffice }
 import ./clashes { Conflicts, blocks }
 import ./expression { Expression, License }
-import ./product { Id, Inclusion, Product, root }
+import ./product { Id, Inclusion, Product, is_in_order, root }
 import ./routes { Passage, is_chain, is_cut_off }
 
 // What each trial starts from: the product as it's declared, and the candidate's conflicts.
@@ -165,12 +165,6 @@ pub spec fn Baseline.has_part(self, own: [Inclusion], part: Product) -> Bool {
           @declared.components[id].includes.has(inclusion)
         }
       }
-  }
-}
-
-pub spec fn is_in_order(ids: [Id]) -> Bool {
-  every later in 0..ids.size {
-    every earlier in 0..later { ids[earlier] < ids[later] }
   }
 }
 
