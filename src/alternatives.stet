@@ -198,7 +198,7 @@ spec fn offers_alone(offer: Expression, wanted: License) -> Bool {
   }
 }
 
-// A pick heeds each license that isn't barred, since one of the lists has just that license.
+// A pick heeds every license that isn't barred, and not only those of one list.
 proof fn pick_heeds(
   taken: [License],
   offer: Expression,
@@ -208,6 +208,7 @@ proof fn pick_heeds(
   require is_pick(taken, offer, is_barred, preferred)
   claim heeds(taken, offer, is_barred, preferred)
 
+  // Each such license is a usable list by itself.
   prove every license: License {
     if not is_barred(license) { is_alternative(taken, offer, [license], preferred) }
   }

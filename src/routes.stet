@@ -218,7 +218,6 @@ fn search(product: Product, passage: Passage) -> List<Arrival> {
     parent = queue[next]
     for at, step in product.components[parent].includes {
       invariant is_level_order(arrivals, queue, next)
-      invariant every i in 0..next { is_explored(product, passage, arrivals, queue[i]) }
       invariant every done in product.components[parent].includes[..at] {
         if passes(passage, done.how) {
           is_reached_within(arrivals, done.child, arrivals[parent].depth() + 1)

@@ -76,7 +76,6 @@ fn Baseline.find_blocking(
 
   var blocking = List<Id>()
   for at, id in suspects {
-    invariant is_in_order(blocking)
     invariant every found in blocking {
       suspects[..at].has(found) and blocks(draft, @conflicts, found)
     }

@@ -39,9 +39,9 @@ fn Judge.verdict(self) -> Verdict {
   var choices = List<Choice>(), blockers = List<Blocker>(), doubts = List<Id>()
   for id, component in @routes.product.components {
     // Each list only has components that belong there.
-    invariant every doubt in doubts { @is_in_doubt(doubt) }
-    invariant every blocker in blockers { @is_to_blame(blocker) }
-    invariant every choice in choices { choice.component < id and @is_safe(choice) }
+    invariant (every doubt in doubts { @is_in_doubt(doubt) })
+      and (every blocker in blockers { @is_to_blame(blocker) })
+      and every choice in choices { choice.component < id and @is_safe(choice) }
 
     // Each component so far is in a list.
     invariant every done in 0..id {
