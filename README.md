@@ -1,8 +1,15 @@
 # license-check
 
-Says which of your candidate licenses a product can be released under. It carries each component's
-obligations up through the way it's included, tries the alternatives that each one offers, and shows
-the chain of components behind every clash. It knows no law: every judgment is from your lawyer's table.
+license-check tells you which of your candidate licenses a product can be released under. You give it
+a list of the product's components, and your lawyer's table of obligations and conflicts. It carries
+each component's obligations up through the way it's included, tries the alternatives that each one
+offers, and shows the chain of components behind every clash. It knows no law: every judgment comes
+from the table. The sample tables here only show the format, and aren't legal advice.
+
+## Checking a product
+
+Build the program, and then give it the component list, the table and one or more candidates. These
+commands run the sample in [example/](example), from the top of the project.
 
     stet build -o tmp/license-check
     tmp/license-check example/components.txt example/table.txt MIT GPL-3.0-only
@@ -33,20 +40,85 @@ GPL-3.0-only works.
       from storage
 ```
 
-A candidate **works**, is **blocked**, or is **undecided** because the answer depends on something
-that the table doesn't say. Licenses that aren't in the table are always reported as unknown. Read
-that list even if a candidate works: a remark in an expression, as in `MIT or ISC plus GPL-3.0-only`,
-is taken for part of a license's name, and can hide a clash.
+Each candidate gets one of three verdicts.
+
+- It **works** if every component can be taken under licenses that the table knows, with no
+  conflicting obligation reaching the product.
+- It's **blocked** if every alternative of some component has a *clash*. That's an obligation that the
+  candidate conflicts with, and that a chain of inclusions carries up to the product.
+- It's **undecided** if the answer depends on something that the table doesn't say.
+
+Licenses that aren't in the table are always reported as unknown. **Read that list even if a candidate
+works**, because a remark in a license line is taken for part of a name, and
+[can hide a clash](#license-names-that-need-care).
 
 **A verdict is only about the product's own license.** Components aren't checked against each other, so
-it doesn't say whether a component may itself contain what it includes. To check a component, list it
-as the `product` in a file of its own, with no `license` line and just the components that it leads to,
-and give its license as the candidate.
+it doesn't say whether a component may itself contain what it includes. You can
+[check that separately](#checking-a-component).
 
-It exits with 0 if at least one candidate works, 1 if none does, 2 for a mistake in the input, and 3
-if the report couldn't be written. A closed pipe, as with `| head`, ends it with 141.
+The program exits with 0 if at least one candidate works, 1 if none does, 2 for a mistake in the
+input, and 3 if the report couldn't be written. A closed pipe, as with `| head`, ends it with 141.
 
-## Preferring a license
+## Writing the two files
+
+Both files are made of entries, each of which is a heading with indented fields below it. Lists are
+separated by commas, and repeating a list's field adds to it. A comment is a line of its own that starts
+with `#`. To take an entry out, [comment out its fields as well](#taking-an-entry-out) as its heading.
+
+### The component list
+
+The list starts with the product. Any entry may say what's `copied` into it, what's `linked` by it, and
+what's `build-only`. Each component has a `license`, which may use `WITH`, `AND`, `OR` (binding in that
+order) and parentheses.
+
+```text
+product lantern
+  linked: renderer
+
+component renderer
+  license: MIT OR GPL-2.0-only
+  copied: glyphs
+
+component glyphs
+  license: GPL-2.0-only
+```
+
+### The lawyer's table
+
+The table has an entry for each obligation and for each license.
+
+```text
+obligation copyleft
+  means: release the whole work under the GPL
+  passes: copied, linked
+
+obligation copyleft-if-copied
+  means: release the work that it's copied into under the GPL
+  passes: copied
+
+license MIT
+  imposes: nothing
+  conflicts: copyleft, copyleft-if-copied
+
+license GPL-2.0-only
+  imposes: copyleft
+  conflicts: nothing
+
+license GPL-2.0-only WITH Classpath-exception-2.0
+  imposes: copyleft-if-copied
+```
+
+- `means` describes an obligation, in the words that the report will use.
+- `passes` lists the kinds of inclusion that carry an obligation upward. It reaches the product if
+  every step of some chain is one of those.
+- `imposes` lists the obligations of a component that's under this license.
+- `conflicts` lists the obligations that a product under this license can't meet. Only candidates
+  need this line, and a candidate without it is undecided.
+- Write `nothing` for an empty list.
+- A license with an exception has its own entry, and is unknown without one. So does an "or later"
+  license, such as `GPL-2.0+` or `GPL-2.0 or later`.
+
+## Preferring a license with `--prefer`
 
 Of the alternatives that work, the first that's written is taken. With `--prefer LICENSE`, each `OR`
 that offers that license takes it instead, and the obligations follow from that.
@@ -66,12 +138,14 @@ That takes `renderer`, which offers `MIT OR Apache-2.0`, under Apache-2.0.
 - The value is a single license, in any ASCII case, and may have a `WITH`. One that the table doesn't
   have is refused as unknown, with exit code 2. No component has to offer it.
 
-## Unblocking a candidate
+## Unblocking a candidate with `--unblock`
 
 With `--unblock`, each blocked candidate's section is followed by a plan, which only changes what the
 product itself includes.
 
     tmp/license-check --unblock example/components.txt example/table.txt MIT
+
+The report then ends with this plan.
 
 ```text
 To unblock MIT, make 1 change:
@@ -98,25 +172,42 @@ counts once, but copying and linking the same component are two.
 No change is needless, but **a plan needn't be the shortest possible**: keeping an early inclusion can
 cost several later ones.
 
-- `because of` names every component that would block if that change alone were undone.
+- `because of` names every component that would block if that change alone were undone, with all of
+  the others made.
 - `No longer in the product` names those that no chain would lead to. Delete them from the list when
   you make the changes.
 - The last paragraph is the section that the candidate would get then, with the same preferences. An
   unknown license doesn't block, so it may say that the candidate would be undecided.
 
-**A plan doesn't check components against each other either.** Say the product copies an Apache-2.0
-component, which copies code under `GPL-2.0-only WITH Classpath-exception-2.0`. With the sample table,
-the plan says to link that component, and that MIT would then work. Whether the component may itself
-contain that code was never checked. List it as a product, and Apache-2.0 turns out to be blocked.
+**A plan doesn't check components against each other either**, so it can
+[leave a clash inside one](#checking-a-component).
 
 Each plan is made from the list as declared, which the rest of the report and the exit code still
-describe. No file is written. For 20,000 components, with 300 included directly, a plan takes from
-under a second to a few seconds.
+describe. No file is written.
 
-## The two files
+For 20,000 components, with 300 included directly and an ordinary number of inclusions, a plan takes
+from under a second to a few seconds. It took 20 seconds on a very dense list, with 620,000 inclusions.
+It can take as long if every component has many conflicting licenses, or if all are included directly.
 
-Both have headings with indented fields. Lists are separated by commas, and repeating a list's field
-adds to it. A comment is a line of its own that starts with `#`. There's a full pair in [example/](example).
+## Rarer cases
+
+### License names that need care
+
+- A remark is read as part of a name. `MIT or ISC plus GPL-3.0-only` offers MIT or an unknown license,
+  so the GPL is lost. That only shows in the list of unknown licenses, and not in the exit code.
+- Punctuation could begin a comment or end a choice. So on either side of an `OR`, a license that has
+  some needs parentheses, which go around its exception too:
+  `(Apache License, Version 2.0 WITH LLVM-exception) OR MIT`.
+- A name with `and` or `or` in it is read as two licenses. In a component, `Common Development and
+  Distribution License` is two unknown ones, and in the table it's refused. A name with parentheses in
+  it is refused in both. Replace such a name in both files by a short one, such as `CDDL-1.0`.
+- An `OR` or an `AND` is part of a name if it comes before `later`, `newer`, `higher`, `greater`,
+  `above`, `up` or `subsequent`, in any case, with or without `a`, `any` or `all` between them. That
+  makes `GPL-2.0 or any later version` one license, but also `MIT OR Higher Logic License`. So a linked
+  `MIT OR Higher Logic License AND GPL-3.0-only` blocks MIT. Parentheses around the second name avoid
+  that: `MIT OR (Higher Logic License) AND GPL-3.0-only`.
+
+### Taking an entry out
 
 **To take an entry out, comment out its fields as well as its heading.** In either file, a field that
 comes after a commented-out heading, with no real heading between them, is refused with its line and
@@ -131,67 +222,17 @@ That's all that is recognized. If a heading is deleted, or turned into a comment
 worded differently, such as `# License MIT` or `# old: license MIT`, **its fields still count for the
 entry above**.
 
-**The component list** starts with the product. Any entry may say what's `copied` into it, `linked`
-by it, or `build-only`. Each component has a `license`, which may use `WITH`, `AND`, `OR` (binding
-in that order) and parentheses. Punctuation could begin a comment or end a choice, so on either
-side of an `OR`, a license that has some needs parentheses, which go around its exception too:
-`(Apache License, Version 2.0 WITH LLVM-exception) OR MIT`.
+Nor is it always noticed if the end of a file is lost. What's left may be valid, and is then believed.
 
-```text
-product lantern
-  linked: renderer
+### Checking a component
 
-component renderer
-  license: MIT OR Apache-2.0
-  copied: glyphs
+To see whether a component may contain what it includes, list it as the `product` in a file of its own,
+with no `license` line and just the components that it leads to. Then give its license as the candidate.
 
-component glyphs
-  license: GPL-2.0-only
-```
-
-**The lawyer's table** has obligations and licenses.
-
-```text
-obligation copyleft
-  means: release the whole work under the GPL
-  passes: copied, linked
-
-obligation copyleft-if-copied
-  means: release the work that it's copied into under the GPL
-  passes: copied
-
-license MIT
-  imposes: nothing
-  conflicts: copyleft, copyleft-if-copied
-
-license GPL-2.0-only
-  imposes: copyleft
-  conflicts: nothing
-
-license GPL-2.0-only WITH Classpath-exception-2.0
-  imposes: copyleft-if-copied
-```
-
-- `passes` lists the kinds of inclusion that carry an obligation upward. It reaches the product if
-  every step of some chain is one of those.
-- `imposes` lists the obligations of a component that's under this license.
-- `conflicts` lists the obligations that a product under this license can't meet. Only candidates need it.
-- Write `nothing` for an empty list.
-- A license with an exception has its own entry, and is unknown without one. So does an "or later"
-  license, such as `GPL-2.0+` or `GPL-2.0 or later`.
-
-**Some license names need care.**
-
-- A name with `and` or `or` in it is read as two licenses. In a component, `Common Development and
-  Distribution License` is two unknown ones, and in the table it's refused. A name with parentheses in
-  it is refused in both. Replace such a name in both files by a short one, such as `CDDL-1.0`.
-- An `OR` or an `AND` is part of a name if it comes before `later`, `newer`, `higher`, `greater`,
-  `above`, `up` or `subsequent`, in any case, with or without `a`, `any` or `all` between them. That makes
-  `GPL-2.0 or any later version` one license, but also `MIT OR Higher Logic License`. So a linked
-  `MIT OR Higher Logic License AND GPL-3.0-only` blocks MIT. Parentheses around the second name avoid
-  that: `MIT OR (Higher Logic License) AND GPL-3.0-only`.
-
-The sample tables only show the format, and aren't legal advice.
+This matters after a plan too. Say the product copies an Apache-2.0 component, which copies code under
+`GPL-2.0-only WITH Classpath-exception-2.0`. With the sample table, the plan says to link that
+component, and that MIT would then work. Whether the component may itself contain that code was never
+checked. List it as a product, and Apache-2.0 turns out to be blocked.
 
 ## What's proved, and what's tested
 
@@ -199,8 +240,7 @@ The proofs start after the files and the command line are read, and stop before 
 into words. So a license line that's misread, as one with a remark can be, may still give a wrong
 verdict. The proofs cover runs that finish, and don't rule out a panic or running out of memory.
 
-Below, a license has a *clash* if it imposes an obligation that the candidate conflicts with, and some
-chain carries that obligation up to the product. Components aren't checked against each other.
+As above, a clash is always with the candidate, and never between two components.
 
 These are proved of every report:
 
@@ -256,5 +296,14 @@ For preferences, it moves the preferred licenses to the front of each `OR`.
 The built program is run on 100,000 components, and makes a plan for 20,000.
 
 These are checked at run time, and would stop the program with a panic: that a component's number is
-in range, that a chain is only asked for where there is one, that a chosen or blamed license is in
-the table, and that nothing blocks a product that includes nothing, which is where a plan starts.
+in range, that a chain is only asked for where there is one, that a chosen license is in the
+table, and that nothing blocks a product that includes nothing, which is where a plan starts.
+
+## Working on the code
+
+[NOTES.md](NOTES.md) has the rules that must always hold, and the finer ones that aren't given here.
+To check a change, run `stet prove --thorough` and then `stet test --thorough --scripts`.
+
+Each module in src/ begins by saying what it does, and has its tests beside it. The tests in
+src/main.tests and src/end_to_end/ run the whole command, src/model/ holds the slow model, and the
+scripts in test/ run the built program.
