@@ -20,55 +20,43 @@
 12. Every other comment that's accepted makes no difference to the report.
 
 ## Other rules that a user would notice
-- Components don't conflict with each other, only with a candidate.
-- An unknown license matters in a build-only component, as it does anywhere else.
-- A candidate with no `conflicts` line is undecided.
-- A component that no chain leads to is refused, since a forgotten inclusion could hide a clash.
-- Components may be shared, included in several ways, or part of a cycle. A shared one is taken
-  under one alternative, which has to suit every chain to it.
+These are the ones that neither SPEC.md nor README.md gives.
+
+### Reading the files
+- An unknown field, a repeated entry or a name that isn't declared is refused with its file and line.
+  So is a component that no chain leads to, since a forgotten inclusion could hide a clash.
 - The name of the product or a component can't have a comma, or `->`, which would read as a step of
   a chain.
-- Licenses and operators match in any ASCII case. Components and obligations have to match exactly.
+- Operators match in any ASCII case, as licenses do. Components and obligations have to match exactly.
 - A no-break space, or any other kind, counts as an ordinary one. So does a tab in a file.
+- A form feed, a spare carriage return, a vertical tab, U+0085, U+2028 or U+2029 is ignored before or
+  after a line's text, and refused within it, even in a comment. Any other control character, except a
+  tab, is refused wherever it is. A line is only indented if it begins with a space, so a field is
+  refused if an ignored character comes before its indent, and a comment then isn't indented.
+- The `#` marks of a commented-out heading may have spaces between them, as in `# # license MIT`.
+  `# license : MIT` counts as one too, since a space and more text follow `license`.
+
+### License expressions
 - Any words between operators are a license's name, so `Public Domain` and `MIT/X11` are unknown
-  licenses unless the table has them. A `#` in an expression is refused, and so is a `//` that isn't
-  part of a URL.
-- Other punctuation is refused on either side of an `OR`, as in `A ; not B or C` and `A or B, and C`,
-  unless parentheses set it apart. One of `-._/:+'` between letters or digits doesn't count, and nor
-  does a final `+`.
-- A clash shows one shortest chain, so removing that chain may uncover another. A plan covers them all.
-- Each `OR`, however deep, takes the license that's earliest among the `--prefer` options, of those
-  that it offers by themselves and that work. If there's none, it takes the first alternative that's
-  written and works. Parentheses within a run of `OR`s make no difference.
-- A preferred license that would clash with a candidate is passed over, for that component and that
-  candidate, with no remark (rules 1 and 2). So a preference never changes a verdict or a plan's changes.
+  licenses unless the table has them.
+- An expression is refused if it has a `#`, a `//` that isn't part of a URL, or parentheses that are
+  nested 1,000 deep.
+- Punctuation beside an `OR` is refused if it lacks the parentheses that README.md asks for, as in
+  `A ; not B or C` and `A or B, and C`. One of `-._/:+'` between letters or digits doesn't count as
+  punctuation, and nor does a final `+`.
+
+### Verdicts
+- Components may be shared, included in several ways, or part of a cycle. A shared one is taken
+  under one alternative, which has to suit every chain to it.
+- An unknown license matters in a build-only component, as it does anywhere else. One in an
+  alternative that isn't needed doesn't stop a candidate from working.
+- A clash shows only one chain, so removing that chain may uncover another. A plan covers them all.
+
+### Preferences and plans
 - A preference inside an `AND` doesn't draw an outer `OR` to it: with `--prefer MIT`,
   `A OR (B AND (C OR MIT))` is taken under `A` if that works.
 - If an `OR` offers a preferred license in two spellings, the first is shown.
-- A preferred license is refused if it would be as a candidate, or if the table doesn't have it. It
-  needs no `conflicts` line, and no component has to offer it.
-- An unknown license in an alternative that isn't needed is reported, but the candidate still works.
-  We guess no further at remarks in an expression.
-- An unknown field, a repeated entry or a name that isn't declared is refused with its file and line.
-  So are parentheses that are nested 1,000 deep.
-- A form feed or a spare carriage return before or after a line's text is ignored. So is a vertical tab,
-  U+0085, U+2028 or U+2029. But a line is only indented if it begins with a space, so a field is refused
-  if one of those comes before its indent, and a comment then isn't indented.
-- Those characters are refused within a line's text, even in a comment. Any other control character,
-  except a tab, is refused wherever it is.
-- The `#` marks of a commented-out heading may have spaces between them, as in `# # license MIT`.
-  `# license : MIT` counts as one too, since a space and more text follow `license`.
-- With `--unblock`, each blocked candidate gets its own plan, made from the list as declared. The rest
-  of the report and the exit code still describe the product as declared.
-- A plan starts with none of the product's own inclusions, and puts them back one at a time: copied,
-  then linked, then build-only, each in the order written. Each is kept if nothing then blocks, or else
-  changed from copied to linked if nothing then blocks, or else dropped.
-- An inclusion that's declared twice counts once, where it's first written, and a change to it covers
-  both. Copying and linking the same component are two inclusions, so undoing a change from copied to
-  linked leaves a link that was declared too.
-- `because of` names every component that would block if that change alone were undone, with all of
-  the plan's other changes made.
-- A component that a plan leaves with no chain of any kind is no longer in the product, so its
-  alternatives and unknown licenses don't count in what the plan promises.
-- A plan's promise follows the preferences, so it's what the edited list gets with the same `--prefer`
-  options.
+- A preferred license is read as a candidate is, and is refused for the same mistakes. It needs no
+  `conflicts` line.
+- In a plan, an inclusion that's declared twice takes its turn where it's first written, and a change
+  to it covers both. Undoing a change from copied to linked leaves a link that was declared too.
